@@ -1,0 +1,38 @@
+import /share/config { EndpointConfig, EndpointName }
+
+fn port_with(intermediate_levels: [Level], endpoints: [(Level, Side)] = []) -> PortConfig {
+  name = EndpointName { association: "acme", id: 1 }
+  PortConfig {
+    name: "1",
+    address: 100,
+    intermediate_levels,
+    endpoints: endpoints.map(((level, faces)) => EndpointConfig { name, level, faces }),
+  }
+}
+
+fn frame_at(level: Level) -> Frame { Frame(200, 300, level, :loopback(1)) }
+
+test "an intermediate point forwards higher levels and drops lower ones" {
+  port = port_with([4])
+  side = each(Side.all)
+  higher = frame_at(each(5..=7))
+  expect cross(port, higher, side) == :passed(higher)
+  expect cross(port, frame_at(each(0..4)), side) == :dropped
+}
+
+test "an endpoint takes its own level and lower ones at its face, and drops them at its back" {
+  faces = each(Side.all)
+  port = port_with([], [(4, faces)])
+  frame = frame_at(each(0..=4))
+  expect cross(port, frame, faces) == :taken(0)
+  expect cross(port, frame, faces.opposite()) == :dropped
+  expect cross(port, frame_at(5), faces) == :passed(frame_at(5))
+}
+
+test "nested endpoints each get their own level, even below an intermediate point" {
+  port = port_with([6], [(4, :wire), (1, :wire), (3, :fabric)])
+  expect cross(port, frame_at(1), :wire) == :taken(1)
+  expect cross(port, frame_at(2), :wire) == :taken(0)
+  expect cross(port, frame_at(3), :fabric) == :taken(2)
+  expect cross(port, frame_at(5), :wire) == :dropped
+}
