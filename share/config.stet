@@ -1,4 +1,5 @@
 // What's configured on a bridge's ports. The lab reads it from the topology file, and passes it on.
+import json { Json }
 import ./cfm { Address, Association, EndpointId, Interval, Level }
 
 // A port has two sides: its wire, and the fabric that joins it to the bridge's other ports.
@@ -11,8 +12,17 @@ pub table Side.opposite(self) -> Side {
 
 pub data EndpointName { association: Association, id: EndpointId }
 
+// It's written as in acme/1.
 pub EndpointName is Shown {
   fn text(self) -> Text { "{@association}/{@id}" }
+}
+
+pub EndpointName is FromText {
+  fn read(text: Str) -> EndpointName? {
+    (name, digits) = text.cut_last('/')
+    id = try (try digits).parse_digits(10)
+    EndpointName { association: try Association.of(name), id: try EndpointId.of(id) }
+  }
 }
 
 // A down endpoint faces the wire, and an up endpoint faces the fabric.
@@ -33,4 +43,4 @@ pub data PortConfig {
   intermediate_levels: List<Level> = [],
 }
 
-pub data BridgeConfig { name: Text, ports: List<PortConfig> = [] }
+pub data BridgeConfig is Json { name: Text, ports: List<PortConfig> = [] }

@@ -1,0 +1,24 @@
+// What the lab and a bridge say to each other, as one line of JSON for each message.
+//
+// The lab first sends a BridgeConfig. Then it sends Turns, and the bridge gives an Answer to each.
+// The lab owns the clock, so a run doesn't depend on how fast the bridges are.
+import json { Json }
+import ./config { EndpointName }
+import ./notices { Notice }
+
+// A time, in microseconds since the start of the run.
+pub type Micros = Int where 0 <= it <= 1 << 60
+
+// `port` is a position in the bridge's list of ports.
+pub data PortFrame { port: Size, bytes: List<u8> }
+
+pub data Turn is Json { now_us: Micros, frames: List<PortFrame> = [] }
+
+pub data Report { endpoint: EndpointName, notice: Notice }
+
+// `wake_us` is when the bridge wants its next turn, if no frame comes for it before then.
+pub data Answer is Json {
+  frames: List<PortFrame> = [],
+  reports: List<Report> = [],
+  wake_us: Micros? = none,
+}
