@@ -1,0 +1,34 @@
+// A lab's network, and the script of what happens to it.
+import /share/config { BridgeConfig, PortConfig }
+
+// Positions in the topology's list of bridges, and in that bridge's list of ports.
+pub data PortId { bridge: Size, port: Size }
+
+pub type FourPlaces = Decimal(4)
+pub type Percent = FourPlaces where 0 <= it <= 100
+
+pub data Link { a: PortId, b: PortId, delay: Duration = 1ms, loss: Percent = 0 }
+
+// A link is named by its position in the topology's list.
+pub type Action = cut(link: Size) | restore(link: Size)
+
+pub data Step { at: Duration, action: Action }
+
+// The script is in order of time. `seed` decides which frames are lost.
+pub data Topology {
+  bridges: List<BridgeConfig> = [],
+  links: List<Link> = [],
+  script: List<Step> = [],
+  end: Duration = 0s,
+  seed: Int = 1,
+}
+
+pub fn Topology.port(self, id: PortId) -> edit PortConfig { @bridges[id.bridge].ports[id.port] }
+
+pub fn Topology.port_name(self, id: PortId) -> Text {
+  "{@bridges[id.bridge].name}.{@port(id).name}"
+}
+
+pub fn Topology.link_name(self, link: Size) -> Text {
+  "{@port_name(@links[link].a)} -- {@port_name(@links[link].b)}"
+}
