@@ -44,3 +44,7 @@ pub data PortConfig {
 }
 
 pub data BridgeConfig is Json { name: Text, ports: List<PortConfig> = [] }
+
+pub fn BridgeConfig.endpoints(self) -> List<EndpointConfig> {
+  @ports.flat_map(port => port.endpoints)
+}

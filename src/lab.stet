@@ -1,0 +1,152 @@
+// The state of a run. It does no input or output, and its clock jumps from one event to the next.
+//
+// A run is a series of rounds. In each, the bridges that have something to do take a turn.
+import /share/config { EndpointName }
+import /share/protocol { Answer, PortFrame, Report, Turn }
+import ./convergence { Monitor }
+import ./events { Entry, Event }
+import ./relay { Relay }
+import ./topology { Action, PortId, Topology }
+
+pub type Lab {
+  topology: Topology,
+  relay: Relay,
+  monitor: Monitor,
+  wakes: List<Duration?>,             // When each bridge wants its next turn.
+  awaiting_peers: Set<EndpointName>,  // The endpoints that haven't yet seen every peer.
+  now: Duration = 0s,
+  steps_done: Size = 0,
+  is_converged: Bool = false,  // As last reported.
+  crashed: List<Size> = [],
+  entries: List<Entry> = [],
+}
+
+pub fn Lab.new(topology: Topology) -> Lab {
+  var lab = Lab {
+    topology,
+    relay: Relay(topology.links, topology.seed),
+    monitor: Monitor(),
+    wakes: List.filled(topology.bridges.size, some(0s)),
+    awaiting_peers: Set(),
+  }
+
+  for endpoint in topology.bridges.flat_map(bridge => bridge.endpoints()) {
+    lab.monitor.watch(endpoint)
+    if not endpoint.peers.is_empty() { lab.awaiting_peers.add(endpoint.name) }
+  }
+
+  for index, link in topology.links {
+    if topology.port(link.a).is_blocked { lab.report(:blocked(topology.link_name(index))) }
+  }
+
+  lab
+}
+
+fn Lab.report(edit self, take event: Event) { @entries.push(Entry { at: @now, event }) }
+
+// Returns what has happened since the last call.
+pub fn Lab.take_entries(edit self) -> List<Entry> { replace(edit @entries, []) }
+
+// The time of the next round, or none if the run is over.
+pub fn Lab.next_round(self) -> Duration? {
+  times = [
+    @topology.script.get(@steps_done)?.at,
+    @relay.next_arrival(),
+    @wakes.filter_map(wake => wake).min(),
+  ]
+  soonest = try times.filter_map(time => time).min()
+  if soonest <= @topology.end { soonest } else { none }
+}
+
+// Returns the turns to hand out, by bridge. The script comes first, so a frame that would arrive
+// just as its link is cut doesn't.
+pub fn Lab.begin_round(edit self, now: Duration) -> Map<Size, Turn> {
+  @now = now
+  var turns = Map<Size, Turn>()
+  idle = Turn { now_us: now.micros() }
+  while @topology.script.get(@steps_done) is some(step) and step.at <= now {
+    @steps_done += 1
+    @perform(step.action)
+  }
+
+  while @relay.deliver(now) is some(flight) {
+    arrival = PortFrame { port: flight.to.port, bytes: flight.bytes }
+    turns.get_or_insert(flight.to.bridge, idle).frames.push(arrival)
+  }
+
+  for bridge, wake in @wakes {
+    if wake is some(time) and time <= now and not turns.has(bridge) { turns[bridge] = idle }
+  }
+
+  turns.retain((bridge, _) => not @crashed.has(bridge))
+  turns
+}
+
+fn Lab.perform(edit self, action: Action) {
+  match action {
+    :cut(link) => {
+      @relay.cut(link)
+      @report(:cut(@topology.link_name(link)))
+    }
+    :restore(link) => {
+      @relay.restore(link)
+      @report(:restored(@topology.link_name(link)))
+    }
+  }
+}
+
+pub fn Lab.accept(edit self, bridge: Size, take answer: Answer) {
+  @wakes[bridge] = answer.wake_us.map(micros => micros * 1us)
+  for frame in take answer.frames {
+    @relay.send(PortId { bridge, port: frame.port }, frame.bytes, @now)
+  }
+
+  for report in answer.reports { @note(report) }
+}
+
+fn Lab.note(edit self, report: Report) {
+  name = report.endpoint
+  @monitor.note(name, report.notice)
+  match report.notice {
+    :found(_) => if @monitor.sees_every_peer(name) and @awaiting_peers.swap_remove(name) {
+      @report(:sees_every_peer(name))
+    }
+    :raised(fault) => @report(:raised(name, fault))
+    :cleared(fault) => @report(:cleared(name, fault))
+  }
+}
+
+// The run goes on without the bridge, so that the others can be seen to notice.
+pub fn Lab.lose_bridge(edit self, bridge: Size, reason: Str) {
+  claim not @is_complete()
+  claim @entries.last() is some(entry)
+    and entry.event is :crashed(name, _)
+    and name == @topology.bridges[bridge].name
+
+  for endpoint in @topology.bridges[bridge].endpoints() { @monitor.note_crash(endpoint.name) }
+  @wakes[bridge] = none
+  @crashed.push(bridge)
+  @report(:crashed(@topology.bridges[bridge].name, reason))
+}
+
+// Convergence is judged once all that happens at this time has, since a link with no delay takes
+// another round to deliver.
+pub fn Lab.end_round(edit self) {
+  if @monitor.is_converged() == @is_converged or @next_round() == @now { return }
+  @is_converged = not @is_converged
+  @report(if @is_converged { :converged } else { :diverged })
+}
+
+pub fn Lab.is_complete(self) -> Bool { @crashed.is_empty() }
+
+// The report's last line.
+pub fn Lab.verdict(self) -> Text {
+  if not @is_complete() {
+    names = @crashed.map(bridge => @topology.bridges[bridge].name)
+    return "run incomplete: {names.join(", ")} crashed"
+  }
+
+  if @monitor.is_converged() { return "run complete: converged" }
+  names = @monitor.holdouts().map(name => "{name}")
+  "run complete: not converged at {names.join(", ")}"
+}
