@@ -2,7 +2,11 @@ stet 55 sha384:26ddffcae810c9e652173bd82c143449b901fbec22662ef3d37be99e9c436ea6b
 
 // All that this program may access. If its code needs more, stet check says what to add.
 limits src/main.stet
-  may run nothing
+  may read $1
+  // The bridge program is wherever the lab was installed, or where --bridge says. A topology file
+  // can't name a program.
+  may run anything
+  only src/bridges may use programs, exec.any_program
 
 limits src/bridge/main.stet
   may run nothing

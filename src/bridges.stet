@@ -1,0 +1,163 @@
+// The bridges' processes. Any program may stand in for a bridge, so nothing that one says is
+// trusted until it has been checked here.
+import children { Children }
+import exec
+import json
+import streams { LineReader }
+import system
+import /share/config { BridgeConfig, EndpointName }
+import /share/protocol { Answer, Micros, Turn }
+
+// Only a bridge that writes without end comes near this.
+const max_answer_bytes = 1 << 30
+
+pub type Outcome = answered(Answer) | crashed(reason: Text)
+
+type State = idle | working(since: Micros) | gone
+
+type Bridge {
+  port_count: Size,
+  endpoints: Set<EndpointName>,
+  lines: LineReader,
+  state: State = :idle,
+}
+
+// A bridge's key is its position in the topology.
+pub type Bridges {
+  children: Children<Size>,
+  bridges: List<Bridge> = [],
+  patience: Duration,
+  working_count: Size = 0,
+  is_closing: Bool = false,
+  outcomes: List<(Size, Outcome)> = [],
+}
+
+// A bridge that doesn't start is reported as crashed by the first `exchange`.
+pub fn Bridges.start(program: Str, configs: [BridgeConfig], patience: Duration) -> Bridges {
+  // In groups of their own, they don't get the terminal's Ctrl-C. They end when the lab does.
+  options = exec.Start { input: :pipe, output: :pipe, error: :inherit, group: :new_group }
+  var all = Bridges { children: Children.new(max_queued_bytes: system.no_limit), patience }
+  for key, config in configs {
+    _ = all.children.add(key, exec.start(exec.any_program(program, [config.name]), options))
+    all.send(key, json.encode(config))
+    all.bridges.push(Bridge {
+      port_count: config.ports.size,
+      endpoints: Set.of(config.endpoints().map(endpoint => endpoint.name)),
+      lines: LineReader.new_fail_fast(max_answer_bytes),
+    })
+  }
+
+  all
+}
+
+// If its input is closed, the bridge will soon exit or time out, and be reported then.
+fn Bridges.send(edit self, key: Size, line: Str) { _ = @children.send(key, "{line}\n") }
+
+// Has the bridges take their turns side by side. Each of them answers or crashes, and any other
+// may crash too. The outcomes are in the bridges' order, whichever finished first.
+pub fn Bridges.exchange(edit self, turns: Map<Size, Turn>) -> List<(Size, Outcome)> {
+  require turns.all((key, _) => @bridges[key].state is :idle)
+
+  for key, turn in turns {
+    @bridges[key].state = :working(turn.now_us)
+    @working_count += 1
+    @send(key, json.encode(turn))
+    @children.set_time_limit(key, @patience)
+  }
+
+  while @working_count > 0 { @wait() }
+  @take_outcomes()
+}
+
+// Asks the bridges to exit, by closing their input, and returns the crashes of those that don't do
+// so cleanly.
+pub fn Bridges.close(edit self) -> List<(Size, Outcome)> {
+  @is_closing = true
+  for key in 0..@bridges.size {
+    @children.close(key)
+    @children.set_time_limit(key, @patience)
+  }
+
+  while not @children.is_empty() { @wait() }
+  @take_outcomes()
+}
+
+fn Bridges.take_outcomes(edit self) -> List<(Size, Outcome)> {
+  @outcomes.sort_by(outcome => outcome.0)
+  replace(edit @outcomes, [])
+}
+
+fn Bridges.wait(edit self) {
+  @children.wait()
+  while @children.next() is some(event) {
+    match take event {
+      :output(key, bytes) => @read_output(key, bytes)
+      :exited(key, result) => if not (@is_closing and result.status is :exited(0)) {
+        @give_up_on(key, @describe(result.status))
+      }
+      :error(_, _) | :writable(_) => {}
+    }
+  }
+}
+
+fn Bridges.read_output(edit self, key: Size, take bytes: List<u8>) {
+  var rest = bytes
+  {
+    while @bridges[key].state is not :gone
+        and @bridges[key].lines.next_from_buffer(edit rest, false) {
+      answer = @bridges[key].read_answer()
+      @settle(key, :idle, :answered(answer))
+      @children.set_time_limit(key, forever)
+    }
+  } catch e {
+    @give_up_on(key, match e {
+      Breach(breach) => "it {breach.words}"
+      json.Error(error) => "its answer can't be read: {error}"
+      streams.LineTooLong(_) => "its answer has no end"
+    })
+  }
+}
+
+table Breach     | words: Str {
+  out_of_turn    | "spoke out of turn"
+  unknown_port   | "sent a frame from a port that it doesn't have"
+  wrong_endpoint | "spoke for an endpoint that it doesn't have"
+  early_wake     | "asked for a turn that isn't in the future"
+}
+
+fn Bridge.read_answer(self) -> Answer {
+  :working(now) = @state else fail Breach.out_of_turn
+  answer = json.decode<Answer>(@lines.line())
+  if answer.frames.any(frame => frame.port >= @port_count) { fail Breach.unknown_port }
+  if answer.reports.any(report => not @endpoints.has(report.endpoint)) {
+    fail Breach.wrong_endpoint
+  }
+
+  if answer.wake_us is some(wake) and wake <= now { fail Breach.early_wake }
+  answer
+}
+
+// A bridge crashes only once, for the first reason.
+fn Bridges.give_up_on(edit self, key: Size, reason: Str) {
+  if @bridges[key].state is :gone { return }
+  @children.stop(key)
+  @settle(key, :gone, :crashed(reason))
+}
+
+fn Bridges.settle(edit self, key: Size, state: State, take outcome: Outcome) {
+  if @bridges[key].state is :working(_) { @working_count -= 1 }
+  @bridges[key].state = state
+  @outcomes.push((key, outcome))
+}
+
+fn Bridges.describe(self, status: exec.ExitStatus) -> Text {
+  match status {
+    :exited(code) => "it exited with code {code}"
+    :killed(signal) => "it was killed by signal {signal}"
+    :timed_out => "it hung for {@patience}"
+    :not_runnable => "its program can't be run"
+    :failed(reason) => "its program didn't start: {reason}"
+    :needs_terminal => "it tried to use the terminal"
+    :too_large | :canceled => "it was stopped"
+  }
+}

@@ -1,0 +1,102 @@
+// These run the real lab on a simulated machine, with real bridges as its children.
+import exec { Script }
+import server/scenarios { CommandResult, run_command, write_file }
+import ./bridge/main as bridge
+
+with scenarios
+
+const pair = """
+  bridge a
+    port 1
+      mep acme/1 level 5 down peers 2
+  bridge z
+    port 1
+      mep acme/2 level 5 down peers 1
+  link a.1 z.1 delay 2ms
+  run 4s
+  """
+
+const pair_start = """
+     0.002000  acme/1 sees every expected peer
+     0.002000  acme/2 sees every expected peer
+     0.002000  converged: every endpoint sees exactly its peers
+  """
+
+fn with_lab(scene: fn()) {
+  scenarios.run(
+    main,
+    autostart: false,
+    files: [("pair", pair)],
+    other_programs: _ => bridge.main(),
+    scene,
+  )
+}
+
+test "two bridges converge" {
+  with_lab(() => {
+    expect run_command("pair")
+      == CommandResult { stdout: "{pair_start}\nrun complete: converged\n" }
+    expect Exec.calls.map(call => call[1]) == ["a", "z"]
+    expect Exec.calls.all(call => call[0].ends_with("/bridge"))
+  })
+}
+
+test "a bad file or option is refused before any bridge starts" {
+  with_lab(() => {
+    write_file("bad", "bridge a\nbridge a\n")
+    expect run_command("bad")
+      == CommandResult { exit_code: 2, stderr: "lab: bad:2: there's already a bridge a\n" }
+    expect run_command("none")
+      == CommandResult { exit_code: 2, stderr: "lab: none: no such file or folder\n" }
+    expect run_command("pair --patience 0s").exit_code == 2
+    expect Exec.calls.is_empty()
+  })
+}
+
+// Checks how the lab reports it if z plays this script in place of being a bridge.
+fn expect_crash(script: Script, reason: Str) {
+  with_lab(() => {
+    Exec.register("/b", script, ["z"])
+    result = run_command("pair --bridge /b")
+    expect result.exit_code == 1
+    expect result.stdout.count("bridge z crashed") == 1
+    expect result.stdout.contains("  bridge z crashed: {reason}")
+    expect result.stdout.contains("acme/1 raises: loss of continuity with peer 2")
+    expect result.stdout.ends_with("\nrun incomplete: z crashed\n")
+  })
+}
+
+test "a bridge that exits early, hangs or can't start has crashed" {
+  (script, reason) = each(
+    (Script { code: 3 }, "it exited with code 3"),
+    (Script { code: 0 }, "it exited with code 0"),
+    (Script { steps: [:sleep(1h)] }, "it hung for 10s"),
+    (Script { runnable: false }, "its program can't be run"),
+  )
+
+  expect_crash(script, reason)
+}
+
+test "a bridge that breaks the protocol is stopped, and has crashed" {
+  (answer, reason) = each(
+    ("hello", "its answer can't be read"),
+    ("\{}\n\{}", "it spoke out of turn"),
+    (`{"wake_us":0}`, "it asked for a turn that isn't in the future"),
+    (`{"frames":[{"port":1,"bytes":""}]}`, "it sent a frame from a port that it doesn't have"),
+    (
+      `{"reports":[{"endpoint":"acme/1","notice":{"found":2}}]}`,
+      "it spoke for an endpoint that it doesn't have",
+    ),
+  )
+
+  expect_crash(Script { steps: [:read_until("now_us"), :stdout("{answer}\n"), :sleep(1h)] }, reason)
+}
+
+test "a bridge that fails or hangs as it's closed has crashed too" {
+  var steps: List<exec.ScriptStep> = []
+  for _ in 0..5 { steps += [:read_until("now_us"), :stdout("\{}\n")] }
+  (linger, reason) = each((0s, "it exited with code 7"), (1h, "it hung for 10s"))
+
+  // It gets a turn at the start, and one for each of the four checks that reach it.
+  expect_crash(Script { code: 7, steps: steps + [:read_to_end, :sleep(linger)] }, reason)
+}

@@ -1,0 +1,57 @@
+#!/bin/sh
+# Runs the built lab, $PROGRAM, with real bridge processes. It starts in an empty folder.
+set -eu
+
+# Saves what a command prints in the files out and err, and checks its exit code.
+exits_with() {
+  wanted=$1
+  shift
+  code=0
+  "$@" > out 2> err || code=$?
+  [ "$code" = "$wanted" ] || { echo "$*: exited with $code, not $wanted"; cat out err; exit 1; }
+}
+
+has() { grep -qF -- "$2" "$1" || { echo "expected '$2' in:"; cat "$1"; exit 1; }; }
+
+cat > chain <<'END'
+bridge a
+  port 1
+    mep acme/1 level 5 down peers 2
+bridge m
+  port 1
+    mip level 5
+  port 2
+bridge z
+  port 1
+    mep acme/2 level 5 down peers 1
+link a.1 m.1 delay 2ms
+link m.2 z.1 delay 3ms
+run 10s
+END
+
+# The lab finds the bridge program beside itself.
+exits_with 0 "$PROGRAM" chain
+has out '0.005000  converged'
+has out 'run complete: converged'
+
+# The middle bridge is killed after it has been given a few turns.
+cat > doomed <<END
+#!/bin/sh
+[ "\$1" = m ] || exec "$BIN/bridge"
+for turn in 1 2 3 4 5 6; do read -r line; printf '%s\n' "\$line"; done | "$BIN/bridge"
+kill -KILL \$\$
+END
+chmod +x doomed
+exits_with 1 "$PROGRAM" chain --bridge ./doomed
+has out 'bridge m crashed: it was killed by signal 9'
+has out 'acme/1 raises: loss of continuity with peer 2'
+has out 'run incomplete: m crashed'
+
+printf '#!/bin/sh\nsleep 60\n' > stuck
+chmod +x stuck
+exits_with 1 "$PROGRAM" chain --bridge ./stuck --patience 200ms
+has out 'bridge z crashed: it hung for 200ms'
+
+exits_with 1 "$PROGRAM" chain --bridge ./absent
+has out "bridge a crashed: its program didn't start"
+has out 'run incomplete: a, m, z crashed'
