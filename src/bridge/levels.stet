@@ -5,24 +5,50 @@
 import /share/cfm { Level }
 import /share/config { PortConfig, Side }
 import ./frames { Frame }
+import ./intermediate { Handling, Sides, process }
 
-// `taken` has the index of the endpoint where the frame ends. `passed` has what leaves by the
-// port's other side.
-pub type Crossing = taken(Size) | passed(Frame) | dropped
+// `taken` has the index of the endpoint where the frame ends.
+pub type Crossing = taken(Size) | handled(Handling)
 
 // The frame comes from `side`.
-pub fn cross(port: PortConfig, frame: Frame, side: Side) -> Crossing {
+pub fn cross(port: PortConfig, sides: Sides, frame: Frame, side: Side) -> Crossing {
   // A frame of a higher level than all of the port's points is forwarded unchanged.
-  claim if is_above_all(port, frame.level) { result is :passed(onward) and onward == frame }
+  claim if is_above_all(port, frame.level) { result == :handled(Handling { onward: frame }) }
+
+  // An intermediate point processes its own level, unless an endpoint is in the way, and no other.
+  claim if port.intermediate_levels.has(frame.level) and not is_faced(port, frame.level, side) {
+    result is :handled(handling)
+      and handling.reply == process(port.address, sides, frame, side).reply
+  }
+
+  claim if result is :handled(handling) and not port.intermediate_levels.has(frame.level) {
+    handling.reply is none
+  }
 
   // No frame gets past an intermediate point of a higher level.
-  claim if port.intermediate_levels.any(level => level > frame.level) { result is not :passed(_) }
+  claim if port.intermediate_levels.any(level => level > frame.level) { not gets_through(result) }
 
   // A domain's frames never leak past one of its endpoints, in either direction.
-  claim if port.endpoints.any(each => each.level >= frame.level) { result is not :passed(_) }
+  claim if port.endpoints.any(each => each.level >= frame.level) { not gets_through(result) }
 
   if taker(port, frame.level, side) is some(index) { return :taken(index) }
-  if is_stopped(port, frame.level) { :dropped } else { :passed(frame) }
+
+  var handling = if port.intermediate_levels.has(frame.level) {
+    process(port.address, sides, frame, side)
+  } else {
+    Handling { onward: frame }
+  }
+
+  if is_stopped(port, frame.level) { handling.onward = none }
+  :handled(handling)
+}
+
+spec fn gets_through(crossing: Crossing) -> Bool {
+  crossing is :handled(handling) and handling.onward is not none
+}
+
+spec fn is_faced(port: PortConfig, level: Level, side: Side) -> Bool {
+  port.endpoints.any(each => each.faces == side and each.level >= level)
 }
 
 spec fn is_above_all(port: PortConfig, level: Level) -> Bool {

@@ -12,27 +12,42 @@ fn port_with(intermediate_levels: [Level], endpoints: [(Level, Side)] = []) -> P
 
 fn frame_at(level: Level) -> Frame { Frame(200, 300, level, :loopback(1)) }
 
+const dropped = Crossing.handled(Handling {})
+
+fn passed(frame: Frame) -> Crossing { :handled(Handling { onward: frame }) }
+
+test "an intermediate point answers a loopback of its own level only" {
+  port = port_with([4])
+  side = each(Side.all)
+  reply = Frame(300, 100, 4, :loopback_reply(1))
+  higher = Frame(100, 300, 5, :loopback(1))
+  expect cross(port, Map(), Frame(100, 300, 4, :loopback(1)), side) == :handled(Handling { reply })
+  expect cross(port, Map(), Frame(100, 300, 3, :loopback(1)), side) == dropped
+  expect cross(port, Map(), higher, side) == passed(higher)
+  expect cross(port, Map(), frame_at(4), side) == passed(frame_at(4))
+}
+
 test "an intermediate point forwards higher levels and drops lower ones" {
   port = port_with([4])
   side = each(Side.all)
   higher = frame_at(each(5..=7))
-  expect cross(port, higher, side) == :passed(higher)
-  expect cross(port, frame_at(each(0..4)), side) == :dropped
+  expect cross(port, Map(), higher, side) == passed(higher)
+  expect cross(port, Map(), frame_at(each(0..4)), side) == dropped
 }
 
 test "an endpoint takes its own level and lower ones at its face, and drops them at its back" {
   faces = each(Side.all)
   port = port_with([], [(4, faces)])
   frame = frame_at(each(0..=4))
-  expect cross(port, frame, faces) == :taken(0)
-  expect cross(port, frame, faces.opposite()) == :dropped
-  expect cross(port, frame_at(5), faces) == :passed(frame_at(5))
+  expect cross(port, Map(), frame, faces) == :taken(0)
+  expect cross(port, Map(), frame, faces.opposite()) == dropped
+  expect cross(port, Map(), frame_at(5), faces) == passed(frame_at(5))
 }
 
 test "nested endpoints each get their own level, even below an intermediate point" {
   port = port_with([6], [(4, :wire), (1, :wire), (3, :fabric)])
-  expect cross(port, frame_at(1), :wire) == :taken(1)
-  expect cross(port, frame_at(2), :wire) == :taken(0)
-  expect cross(port, frame_at(3), :fabric) == :taken(2)
-  expect cross(port, frame_at(5), :wire) == :dropped
+  expect cross(port, Map(), frame_at(1), :wire) == :taken(1)
+  expect cross(port, Map(), frame_at(2), :wire) == :taken(0)
+  expect cross(port, Map(), frame_at(3), :fabric) == :taken(2)
+  expect cross(port, Map(), frame_at(5), :wire) == dropped
 }

@@ -4,9 +4,10 @@ import /share/config { BridgeConfig, PortConfig, Side }
 import /share/protocol { Answer, PortFrame, Report, Turn }
 import ./endpoint { Endpoint }
 import ./frames { Frame, continuity_group }
+import ./intermediate { Sides, answer_as_target }
 import ./levels
 
-type Port { config: PortConfig, endpoints: List<Endpoint> }
+type Port { config: PortConfig, endpoints: List<Endpoint>, sides: Sides = Map() }
 
 pub type Switch {
   ports: List<Port>,
@@ -75,17 +76,26 @@ fn Switch.answer(edit self) -> Answer {
 
 // A frame comes to a port from one side.
 fn Switch.enter(edit self, port: Size, side: Side, frame: Frame) {
-  match levels.cross(@ports[port].config, frame, side) {
+  @ports[port].sides[frame.from] = side
+  match levels.cross(@ports[port].config, @ports[port].sides, frame, side) {
     :taken(index) => @receive(port, index, frame)
-    :passed(onward) => @leave(port, side.opposite(), onward)
-    :dropped => {}
+    :handled(handling) => {
+      // The reply goes first, so that a trace's replies come back in the order of its hops.
+      if handling.reply is some(reply) { @leave(port, side, reply) }
+      if handling.onward is some(onward) { @leave(port, side.opposite(), onward) }
+    }
   }
 }
 
 fn Switch.receive(edit self, port: Size, index: Size, frame: Frame) {
-  if frame.message() is some(:continuity(check)) {
-    @ports[port].endpoints[index].hear(check, frame.level, @now)
-  }
+  message = frame.message() else return
+  address = @ports[port].config.address
+  edit endpoint = @ports[port].endpoints[index]
+  if message is :continuity(check) { return endpoint.hear(check, frame.level, @now) }
+  if frame.level != endpoint.config.level { return }
+
+  faces = endpoint.config.faces
+  if answer_as_target(address, frame) is some(reply) { @leave(port, faces, reply) }
 }
 
 // A frame leaves a port by one side.

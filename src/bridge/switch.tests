@@ -75,6 +75,19 @@ test "two up endpoints of one bridge find each other" {
   ]
 }
 
+test "an endpoint answers a loopback of its own level and address, on the side that it faces" {
+  var switch = three_ports(ports => {
+    ports[0].endpoints = [EndpointConfig { name: acme(1), level: 3, faces: :fabric }]
+  })
+
+  _ = switch.take_turn(Turn { now_us: 0 })
+  expect switch.give(2, Frame(100, 7, 3, :loopback(1))).frames
+    == [PortFrame { port: 2, bytes: Frame(7, 100, 3, :loopback_reply(1)).bytes }]
+  expect exits_of(switch.give(2, Frame(100, 7, 2, :loopback(1)))) == []
+  expect exits_of(switch.give(2, Frame(99, 7, 3, :loopback(1)))) == [1]
+  expect exits_of(switch.give(0, Frame(100, 8, 3, :loopback(1)))) == []
+}
+
 test "a frame for a port that isn't there is refused" {
   var switch = three_ports(_ => {})
   expect switch.give(3, stray(to: 2, from: 1)) fails BadTurn.unknown_port
