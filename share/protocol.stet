@@ -3,6 +3,7 @@
 // The lab first sends a BridgeConfig. Then it sends Turns, and the bridge gives an Answer to each.
 // The lab owns the clock, so a run doesn't depend on how fast the bridges are.
 import json { Json }
+import ./cfm { Address, ProbeId }
 import ./config { EndpointName }
 import ./notices { Notice }
 
@@ -12,7 +13,15 @@ pub type Micros = Int where 0 <= it <= 1 << 60
 // `port` is a position in the bridge's list of ports.
 pub data PortFrame { port: Size, bytes: List<u8> }
 
-pub data Turn is Json { now_us: Micros, frames: List<PortFrame> = [] }
+pub type ProbeKind = loopback | trace
+
+// Tells one of the bridge's endpoints to send a loopback or a trace.
+pub data Order { probe: ProbeId, kind: ProbeKind, from: EndpointName, target: Address }
+
+pub data Turn is Json { now_us: Micros, frames: List<PortFrame> = [], orders: List<Order> = [] }
+
+// A reply that an endpoint got to an Order. A loopback's comes from its target, as hop 1.
+pub data Reply { probe: ProbeId, from: Address, hop: u8 = 1, is_target: Bool = true }
 
 pub data Report { endpoint: EndpointName, notice: Notice }
 
@@ -20,5 +29,6 @@ pub data Report { endpoint: EndpointName, notice: Notice }
 pub data Answer is Json {
   frames: List<PortFrame> = [],
   reports: List<Report> = [],
+  replies: List<Reply> = [],
   wake_us: Micros? = none,
 }

@@ -1,17 +1,21 @@
 // The state of a run. It does no input or output, and its clock jumps from one event to the next.
 //
 // A run is a series of rounds. In each, the bridges that have something to do take a turn.
+import /share/cfm { Address }
 import /share/config { EndpointName }
-import /share/protocol { Answer, PortFrame, Report, Turn }
+import /share/protocol { Answer, Order, PortFrame, Report, Turn }
 import ./convergence { Monitor }
 import ./events { Entry, Event }
+import ./probes { Finished, Probe, Probes }
 import ./relay { Relay }
-import ./topology { Action, PortId, Topology }
+import ./topology { PortId, Request, Topology }
 
 pub type Lab {
   topology: Topology,
   relay: Relay,
   monitor: Monitor,
+  probes: Probes = Probes(),
+  port_names: Map<Address, Text>,
   wakes: List<Duration?>,             // When each bridge wants its next turn.
   awaiting_peers: Set<EndpointName>,  // The endpoints that haven't yet seen every peer.
   now: Duration = 0s,
@@ -26,6 +30,7 @@ pub fn Lab.new(topology: Topology) -> Lab {
     topology,
     relay: Relay(topology.links, topology.seed),
     monitor: Monitor(),
+    port_names: topology.port_names(),
     wakes: List.filled(topology.bridges.size, some(0s)),
     awaiting_peers: Set(),
   }
@@ -52,6 +57,7 @@ pub fn Lab.next_round(self) -> Duration? {
   times = [
     @topology.script.get(@steps_done)?.at,
     @relay.next_arrival(),
+    @probes.next_deadline(),
     @wakes.filter_map(wake => wake).min(),
   ]
   soonest = try times.filter_map(time => time).min()
@@ -66,7 +72,12 @@ pub fn Lab.begin_round(edit self, now: Duration) -> Map<Size, Turn> {
   idle = Turn { now_us: now.micros() }
   while @topology.script.get(@steps_done) is some(step) and step.at <= now {
     @steps_done += 1
-    @perform(step.action)
+    match step.action {
+      :cut(link) => @cut(link)
+      :restore(link) => @restore(link)
+      :probe(request) =>
+        turns.get_or_insert(request.bridge, idle).orders.push(@begin_probe(request))
+    }
   }
 
   while @relay.deliver(now) is some(flight) {
@@ -78,21 +89,36 @@ pub fn Lab.begin_round(edit self, now: Duration) -> Map<Size, Turn> {
     if wake is some(time) and time <= now and not turns.has(bridge) { turns[bridge] = idle }
   }
 
-  turns.retain((bridge, _) => not @crashed.has(bridge))
+  for bridge in turns.keys().filter(bridge => @crashed.has(bridge)) {
+    turns.swap_remove(bridge)
+    @abandon_probes(bridge)
+  }
+
   turns
 }
 
-fn Lab.perform(edit self, action: Action) {
-  match action {
-    :cut(link) => {
-      @relay.cut(link)
-      @report(:cut(@topology.link_name(link)))
-    }
-    :restore(link) => {
-      @relay.restore(link)
-      @report(:restored(@topology.link_name(link)))
-    }
-  }
+fn Lab.cut(edit self, link: Size) {
+  @relay.cut(link)
+  @report(:cut(@topology.link_name(link)))
+}
+
+fn Lab.restore(edit self, link: Size) {
+  @relay.restore(link)
+  @report(:restored(@topology.link_name(link)))
+}
+
+fn Lab.begin_probe(edit self, request: Request) -> Order {
+  Request { kind, from, bridge, to } = request
+  probe = @probes.begin(Probe { kind, from, bridge, to: @topology.port_name(to), sent: @now })
+  Order { probe, kind, from, target: @topology.port(to).address }
+}
+
+fn Lab.abandon_probes(edit self, bridge: Size) {
+  @report_probes(@probes.finish(:bridge_crashed, (_, probe) => probe.bridge == bridge))
+}
+
+fn Lab.report_probes(edit self, take probes: List<Finished>) {
+  for finished in take probes { @report(:probed(finished)) }
 }
 
 pub fn Lab.accept(edit self, bridge: Size, take answer: Answer) {
@@ -102,6 +128,10 @@ pub fn Lab.accept(edit self, bridge: Size, take answer: Answer) {
   }
 
   for report in answer.reports { @note(report) }
+  for reply in answer.replies {
+    port = @port_names.get(reply.from) else "the unknown address {reply.from.hex(12)}"
+    @report_probes(@probes.hear(reply, port, @now))
+  }
 }
 
 fn Lab.note(edit self, report: Report) {
@@ -119,22 +149,29 @@ fn Lab.note(edit self, report: Report) {
 // The run goes on without the bridge, so that the others can be seen to notice.
 pub fn Lab.lose_bridge(edit self, bridge: Size, reason: Str) {
   claim not @is_complete()
-  claim @entries.last() is some(entry)
-    and entry.event is :crashed(name, _)
-    and name == @topology.bridges[bridge].name
+  claim any entry in @entries {
+    entry.event is :crashed(name, _) and name == @topology.bridges[bridge].name
+  }
 
   for endpoint in @topology.bridges[bridge].endpoints() { @monitor.note_crash(endpoint.name) }
   @wakes[bridge] = none
   @crashed.push(bridge)
   @report(:crashed(@topology.bridges[bridge].name, reason))
+  @abandon_probes(bridge)
 }
 
-// Convergence is judged once all that happens at this time has, since a link with no delay takes
-// another round to deliver.
+// A link with no delay takes another round to deliver, so nothing is judged until that's over.
 pub fn Lab.end_round(edit self) {
-  if @monitor.is_converged() == @is_converged or @next_round() == @now { return }
+  if @relay.next_arrival() == @now { return }
+  @report_probes(@probes.expire(@now))
+  if @monitor.is_converged() == @is_converged { return }
   @is_converged = not @is_converged
   @report(if @is_converged { :converged } else { :diverged })
+}
+
+pub fn Lab.end_run(edit self) {
+  @now = @topology.end
+  @report_probes(@probes.finish(:run_ended, (_, _) => true))
 }
 
 pub fn Lab.is_complete(self) -> Bool { @crashed.is_empty() }

@@ -19,7 +19,9 @@ fn report_of(file: Str, doomed: (Size, Duration)? = none) -> Text {
     lab.end_round()
   }
 
-  (lab.take_entries().map(entry => copy entry.line().trim()) + [lab.verdict()]).join("\n")
+  lab.end_run()
+  lines = lab.take_entries().flat_map(entry => entry.lines()).map(line => copy line.trim())
+  (lines + [lab.verdict()]).join("\n")
 }
 
 // a -- m -- z, with `a`, `middle` and `z` on a.1, m.1 and z.1.
@@ -128,5 +130,73 @@ test "the others go on without a bridge that has crashed" {
     1.000000  convergence is lost
     3.505000  acme/1 raises: loss of continuity with peer 2
     run incomplete: z crashed
+    """
+}
+
+test "a loopback reaches an endpoint or an intermediate point of its level, and nothing else" {
+  script = """
+    at 1s loopback acme/1 to z.1
+    at 1s loopback acme/1 to m.1
+    at 1s loopback acme/1 to m.2
+    at 6.5s loopback acme/1 to m.2
+    run 7s
+    """
+  expect report_of(chain(script)) == """
+    {start}
+    1.004000  loopback from acme/1 to m.1: reached in 4ms
+    1.010000  loopback from acme/1 to z.1: reached in 10ms
+    6.000000  loopback from acme/1 to m.2: not reached in 5s
+    7.000000  loopback from acme/1 to m.2: not reached before the run ended
+    run complete: converged
+    """
+}
+
+test "a trace lists the points of its level on the way, and none on a side branch" {
+  file = """
+    bridge a\nport 1\nmep acme/1 level 5 down peers 2
+    bridge hub\nport 1\nport 2\nport 3
+    bridge side\nport 1\nmip level 5
+    bridge m\nport 1\nmip level 5\nport 2\nmip level 5\nport 3\nmip level 5
+    bridge z\nport 1\nmip level 4\nport 2\nmep acme/2 level 5 up peers 1
+    link a.1 hub.1\nlink hub.2 side.1\nlink hub.3 m.1\nlink m.3 z.1 delay 3ms
+    at 1s trace acme/1 to z.2
+    run 2s
+    """
+  expect report_of(file) == """
+    {start}
+    1.010000  trace from acme/1 to z.2: reached in 10ms
+    hop 1: m.1 in 4ms
+    hop 2: m.3 in 4ms
+    hop 3: z.2 in 10ms
+    run complete: converged
+    """
+}
+
+test "a trace across a cut link shows how far it got" {
+  report = report_of(chain("at 1s cut m.2\nat 2s trace acme/1 to z.1\nrun 8s"))
+  expect report.ends_with("""
+    7.000000  trace from acme/1 to z.1: not reached in 5s
+    hop 1: m.1 in 4ms
+    run complete: not converged at acme/1, acme/2
+    """)
+}
+
+test "a reply that comes just at the deadline counts, and a later one doesn't" {
+  (delay, result) = each(("2.5s", "reached in 5s"), ("2.6s", "not reached in 5s"))
+  file = chain("at 0s loopback acme/1 to m.1\nrun 6s").replace("delay 2ms", "delay {delay}")
+  report = report_of(file)
+  expect report.contains("5.000000  loopback from acme/1 to m.1: {result}")
+  expect report.count("loopback") == 1
+}
+
+test "a probe from a bridge that crashes, or has crashed, is abandoned" {
+  script = "at 0.5s trace acme/1 to m.2\nat 2s loopback acme/1 to z.1\nrun 3s"
+  expect report_of(chain(script), doomed: (0, 1s)) == """
+    {start}
+    1.000000  bridge a crashed: bad luck
+    1.000000  trace from acme/1 to m.2: abandoned, as its bridge crashed
+    1.000000  convergence is lost
+    2.000000  loopback from acme/1 to z.1: abandoned, as its bridge crashed
+    run incomplete: a crashed
     """
 }

@@ -47,6 +47,7 @@ fn run(topology: Topology, program: Str, options: Options) -> Bool {
     record(edit lab, bridges.exchange(turns))
   }
 
+  lab.end_run()
   record(edit lab, bridges.close())
   Console.print(lab.verdict())
   lab.is_complete()
@@ -61,5 +62,7 @@ fn record(edit lab: Lab, take outcomes: List<(Size, Outcome)>) {
   }
 
   lab.end_round()
-  for entry in lab.take_entries() { Console.print(entry.line()) }
+  for entry in lab.take_entries() {
+    for line in entry.lines() { Console.print(line) }
+  }
 }

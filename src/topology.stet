@@ -1,5 +1,7 @@
 // A lab's network, and the script of what happens to it.
-import /share/config { BridgeConfig, PortConfig }
+import /share/cfm { Address }
+import /share/config { BridgeConfig, EndpointName, PortConfig }
+import /share/protocol { ProbeKind }
 
 // Positions in the topology's list of bridges, and in that bridge's list of ports.
 pub data PortId { bridge: Size, port: Size }
@@ -10,7 +12,10 @@ pub type Percent = FourPlaces where 0 <= it <= 100
 pub data Link { a: PortId, b: PortId, delay: Duration = 1ms, loss: Percent = 0 }
 
 // A link is named by its position in the topology's list.
-pub type Action = cut(link: Size) | restore(link: Size)
+pub type Action = cut(link: Size) | restore(link: Size) | probe(Request)
+
+// `bridge` is the one that `from` is on.
+pub data Request { kind: ProbeKind, from: EndpointName, bridge: Size, to: PortId }
 
 pub data Step { at: Duration, action: Action }
 
@@ -27,6 +32,15 @@ pub fn Topology.port(self, id: PortId) -> edit PortConfig { @bridges[id.bridge].
 
 pub fn Topology.port_name(self, id: PortId) -> Text {
   "{@bridges[id.bridge].name}.{@port(id).name}"
+}
+
+pub fn Topology.port_names(self) -> Map<Address, Text> {
+  var names = Map<Address, Text>()
+  for bridge, config in @bridges {
+    for port, each in config.ports { names[each.address] = @port_name(PortId { bridge, port }) }
+  }
+
+  names
 }
 
 pub fn Topology.link_name(self, link: Size) -> Text {

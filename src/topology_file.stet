@@ -2,7 +2,8 @@
 import graph { UnionFind }
 import /share/cfm { Address }
 import /share/config { BridgeConfig, EndpointConfig, EndpointName, PortConfig, Side }
-import ./topology { Action, Link, PortId, Step, Topology }
+import /share/protocol { ProbeKind }
+import ./topology { Action, Link, PortId, Request, Step, Topology }
 import ./words { Mistake, Words }
 
 // Ports are numbered from here, in a range that's kept for local use.
@@ -165,12 +166,21 @@ fn Reader.add_link(edit self, edit words: Words) {
 
 fn Reader.add_step(edit self, edit words: Words) {
   at = words.duration()
-  action: Action = match words.keyword(["cut", "restore"]) {
+  action: Action = match words.keyword(["cut", "restore", "loopback", "trace"]) {
     "cut" => :cut(@read_link(edit words))
-    else => :restore(@read_link(edit words))
+    "restore" => :restore(@read_link(edit words))
+    "loopback" => :probe(@read_request(:loopback, edit words))
+    else => :probe(@read_request(:trace, edit words))
   }
 
   @topology.script.push(Step { at, action })
+}
+
+fn Reader.read_request(self, kind: ProbeKind, edit words: Words) -> Request {
+  from = words.endpoint_name()
+  home = @endpoints.get(from) else fail Mistake { message: "there's no endpoint {from} above" }
+  _ = words.keyword(["to"])
+  Request { kind, from, bridge: home.bridge, to: @read_port(edit words) }
 }
 
 // A link is named by the port at either of its ends.

@@ -76,6 +76,8 @@ test complaint {
   "link a.2 b.1"                    => "11: b.1 already has a link"
   "link a.2 a.2"                    => "11: a.2 already has a link"
   "at 1s cut a.2"                   => "11: a.2 has no link"
+  "at 1s trace acme/9 to b.1"       => "11: there's no endpoint acme/9 above"
+  "at 1s loopback acme/1 b.1"       => `11: expected "to", but found "b.1"`
   "run 1s\nrun 2s"                  => `12: "run" is given twice`
   "seed 1\nseed 2"                  => `12: "seed" is given twice`
   ""                                => `0: it needs a line such as "run 30s"`

@@ -8,7 +8,10 @@ test "a bridge answers each turn with a line, until its input ends" with scenari
   with_bridge(() => {
     bytes = `"bytes":"AYDCAAA1AgAAAAABiQKg"`
     turns = [`{"now_us":0}`, `{"now_us":5,"frames":[{"port":0,` + bytes + "}]}"]
-    answers = [`{"frames":[],"reports":[]}`, `{"frames":[{"port":1,` + bytes + `}],"reports":[]}`]
+    answers = [
+      `{"frames":[],"reports":[],"replies":[]}`,
+      `{"frames":[{"port":1,` + bytes + `}],"reports":[],"replies":[]}`,
+    ]
     expect run_command("", input: "{two_ports}\n{turns[0]}\n{turns[1]}\n")
       == CommandResult { stdout: "{answers[0]}\n{answers[1]}\n" }
   })

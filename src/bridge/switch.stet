@@ -1,11 +1,13 @@
 // A learning bridge, with maintenance points on its ports.
 import /share/cfm { Address }
 import /share/config { BridgeConfig, PortConfig, Side }
-import /share/protocol { Answer, PortFrame, Report, Turn }
+import /share/protocol { Answer, Order, PortFrame, Reply, Report, Turn }
 import ./endpoint { Endpoint }
-import ./frames { Frame, continuity_group }
+import ./frames { Frame, Trace, continuity_group, trace_group }
 import ./intermediate { Sides, answer_as_target }
 import ./levels
+
+const first_ttl: u8 = 255
 
 type Port { config: PortConfig, endpoints: List<Endpoint>, sides: Sides = Map() }
 
@@ -14,10 +16,12 @@ pub type Switch {
   learned: Map<Address, Size> = Map(),  // The port that each address was last heard from.
   now: Duration = 0s,
   sent: List<PortFrame> = [],
+  replies: List<Reply> = [],
 }
 
-pub table BadTurn | message: LogLine {
-  unknown_port    | "a frame is for a port that this bridge doesn't have"
+pub table BadTurn  | message: LogLine {
+  unknown_port     | "a frame is for a port that this bridge doesn't have"
+  unknown_endpoint | "an order is for an endpoint that this bridge doesn't have"
 }
 
 pub BadTurn is Shown {
@@ -45,7 +49,28 @@ pub fn Switch.take_turn(edit self, turn: Turn) -> Answer {
     for index in 0..@ports[port].endpoints.size { @run_timers(port, index) }
   }
 
+  for order in turn.orders { @send_probe(order) }
   @answer()
+}
+
+fn Switch.send_probe(edit self, order: Order) {
+  for port in 0..@ports.size {
+    origin = @ports[port].config.address
+    endpoint =
+      @ports[port].config.endpoints.first_where(each => each.name == order.from) else continue
+    level = endpoint.level
+    frame = match order.kind {
+      :loopback => Frame(order.target, origin, level, :loopback(order.probe))
+      :trace => {
+        request = Trace { id: order.probe, ttl: first_ttl, origin, target: order.target }
+        Frame(trace_group(level), origin, level, :trace(request))
+      }
+    }
+
+    return @leave(port, endpoint.faces, frame)
+  }
+
+  fail BadTurn.unknown_endpoint
 }
 
 fn Switch.run_timers(edit self, port: Size, index: Size) {
@@ -71,7 +96,12 @@ fn Switch.answer(edit self) -> Answer {
     }
   }
 
-  Answer { frames: replace(edit @sent, []), reports, wake_us: wakes.min()?.micros() }
+  Answer {
+    frames: replace(edit @sent, []),
+    reports,
+    replies: replace(edit @replies, []),
+    wake_us: wakes.min()?.micros(),
+  }
 }
 
 // A frame comes to a port from one side.
@@ -95,7 +125,15 @@ fn Switch.receive(edit self, port: Size, index: Size, frame: Frame) {
   if frame.level != endpoint.config.level { return }
 
   faces = endpoint.config.faces
-  if answer_as_target(address, frame) is some(reply) { @leave(port, faces, reply) }
+  match message {
+    :loopback_reply(probe) if frame.to == address =>
+      @replies.push(Reply { probe, from: frame.from })
+    :trace_reply(reply) if frame.to == address => {
+      hop = first_ttl - reply.ttl
+      @replies.push(Reply { probe: reply.id, from: frame.from, hop, is_target: reply.is_target })
+    }
+    else => if answer_as_target(address, frame) is some(reply) { @leave(port, faces, reply) }
+  }
 }
 
 // A frame leaves a port by one side.

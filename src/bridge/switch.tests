@@ -88,7 +88,10 @@ test "an endpoint answers a loopback of its own level and address, on the side t
   expect exits_of(switch.give(0, Frame(100, 8, 3, :loopback(1)))) == []
 }
 
-test "a frame for a port that isn't there is refused" {
+test "a frame or an order for something that isn't there is refused" {
   var switch = three_ports(_ => {})
   expect switch.give(3, stray(to: 2, from: 1)) fails BadTurn.unknown_port
+
+  order = Order { probe: 1, kind: :trace, from: acme(1), target: 2 }
+  expect switch.take_turn(Turn { now_us: 0, orders: [order] }) fails BadTurn.unknown_endpoint
 }
