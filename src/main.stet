@@ -1,8 +1,10 @@
 import cli
 import io
+import logging
 import system
 import unix
 import ./bridges { Bridges, Outcome }
+import ./event_log
 import ./lab { Lab }
 import ./topology { Topology }
 import ./topology_file
@@ -10,6 +12,7 @@ import ./topology_file
 // Runs the simulated bridges of a topology file, and reports what their maintenance points see.
 data Options {
   file: cli.File,
+  log: Bool,                 // log cuts and faults to standard error, as well as crashes
   bridge: cli.Setting?,      // the program to run for each bridge, if not the one beside the lab
   patience: Patience = 10s,  // how long a bridge may take to answer before it counts as crashed
 }
@@ -28,7 +31,9 @@ pub fn main() -> u8 {
 
   program = bridge_program(options)
     else return refuse("can't find the bridge program, so name it with --bridge")
-  if run(topology, program, options) { 0 } else { 1 }
+  with Log = logging.JsonLogger.new(min_level: if options.log { :info } else { :error }) {
+    if run(topology, program, options) { 0 } else { 1 }
+  }
 }
 
 fn refuse(message: Str) -> u8 { io.report(2, "lab: {system.unquoted_line(message)}") }
@@ -64,5 +69,6 @@ fn record(edit lab: Lab, take outcomes: List<(Size, Outcome)>) {
   lab.end_round()
   for entry in lab.take_entries() {
     for line in entry.lines() { Console.print(line) }
+    event_log.log(entry)
   }
 }

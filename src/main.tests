@@ -53,6 +53,22 @@ test "a bad file or option is refused before any bridge starts" {
   })
 }
 
+test "--log logs cuts and faults" {
+  with_lab(() => {
+    write_file("cut", "{pair}\nat 0s cut a.1\nat 3.6s restore a.1".replace("run 4s", "run 4.1s"))
+    expect run_command("cut").stderr == ""
+
+    // Each line begins with the time of day.
+    lines = run_command("cut --log").stderr.lines().map(line => copy line.cut(',').1 else "")
+    lost = `"endpoint":"acme/1","fault":"loss of continuity with peer 2"`
+    expect lines.size == 8
+    expect lines[0] == `"level":"warn","msg":"link cut","link":"a.1 -- z.1","at_us":0}`
+    expect lines[1] == `"level":"warn","msg":"fault raised",` + lost + `,"at_us":3500000}`
+    expect lines[3] == `"level":"info","msg":"link restored","link":"a.1 -- z.1","at_us":3600000}`
+    expect lines[4] == `"level":"info","msg":"fault cleared",` + lost + `,"at_us":4002000}`
+  })
+}
+
 // Checks how the lab reports it if z plays this script in place of being a bridge.
 fn expect_crash(script: Script, reason: Str) {
   with_lab(() => {
@@ -62,6 +78,8 @@ fn expect_crash(script: Script, reason: Str) {
     expect result.stdout.count("bridge z crashed") == 1
     expect result.stdout.contains("  bridge z crashed: {reason}")
     expect result.stdout.contains("acme/1 raises: loss of continuity with peer 2")
+    expect result.stderr.lines().size == 1
+    expect result.stderr.contains(`"level":"error","msg":"bridge crashed","bridge":"z"`)
     expect result.stdout.ends_with("\nrun incomplete: z crashed\n")
   })
 }
