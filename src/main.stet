@@ -2,6 +2,7 @@ import cli
 import io
 import logging
 import system
+import tasks
 import unix
 import ./bridges { Bridges, Outcome }
 import ./event_log
@@ -12,8 +13,9 @@ import ./topology_file
 // Runs the simulated bridges of a topology file, and reports what their maintenance points see.
 data Options {
   file: cli.File,
-  log: Bool,                 // log cuts and faults to standard error, as well as crashes
-  bridge: cli.Setting?,      // the program to run for each bridge, if not the one beside the lab
+  real_time: Bool,  // take as long as the run would, instead of finishing as soon as possible
+  log: Bool,  // log cuts and faults to standard error, as well as crashes
+  bridge: cli.Setting?,  // the program to run for each bridge, if not the one beside the lab
   patience: Patience = 10s,  // how long a bridge may take to answer before it counts as crashed
 }
 
@@ -47,16 +49,21 @@ fn bridge_program(options: Options) -> Text? {
 // Returns whether the run was complete.
 fn run(topology: Topology, program: Str, options: Options) -> Bool {
   var lab = Lab(topology), bridges = Bridges.start(program, topology.bridges, options.patience)
+  started = Clock.monotonic()
   while lab.next_round() is some(now) {
+    if options.real_time { sleep_until(started + now) }
     turns = lab.begin_round(now)
     record(edit lab, bridges.exchange(turns))
   }
 
+  if options.real_time { sleep_until(started + topology.end) }
   lab.end_run()
   record(edit lab, bridges.close())
   Console.print(lab.verdict())
   lab.is_complete()
 }
+
+fn sleep_until(time: MonotonicTime) { _ = tasks.sleep(max(time - Clock.monotonic(), 0s)) }
 
 fn record(edit lab: Lab, take outcomes: List<(Size, Outcome)>) {
   for (bridge, outcome) in take outcomes {

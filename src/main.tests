@@ -1,6 +1,6 @@
 // These run the real lab on a simulated machine, with real bridges as its children.
 import exec { Script }
-import server/scenarios { CommandResult, run_command, write_file }
+import server/scenarios { CommandResult, run_command, start_command, wait, write_file }
 import ./bridge/main as bridge
 
 with scenarios
@@ -38,6 +38,19 @@ test "two bridges converge" {
       == CommandResult { stdout: "{pair_start}\nrun complete: converged\n" }
     expect Exec.calls.map(call => call[1]) == ["a", "z"]
     expect Exec.calls.all(call => call[0].ends_with("/bridge"))
+  })
+}
+
+test "--real-time prints each line when it happens, and the same lines" {
+  with_lab(() => {
+    write_file("cut", "{pair}\nat 2s cut a.1")
+    lab = start_command("cut --real-time")
+    wait(1.9s)
+    expect lab.stdout() == "{pair_start}\n"
+    wait(2s)
+    expect lab.stdout().ends_with("is cut\n") and lab.exit_code() is none
+    expect lab.wait_for_exit(1s) == 0
+    expect lab.stdout() == run_command("cut").stdout
   })
 }
 
