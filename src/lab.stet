@@ -24,6 +24,8 @@ pub type Lab {
   crashed: List<Size> = [],
   entries: List<Entry> = [],
 }
+  // Nothing makes an incomplete run complete again.
+  claim every method { @crashed.size >= old @crashed.size }
 
 pub fn Lab.new(topology: Topology) -> Lab {
   var lab = Lab {
@@ -47,7 +49,11 @@ pub fn Lab.new(topology: Topology) -> Lab {
   lab
 }
 
-fn Lab.report(edit self, take event: Event) { @entries.push(Entry { at: @now, event }) }
+fn Lab.report(edit self, take event: Event) {
+  proved require if event is :converged { @monitor.is_converged() }
+
+  @entries.push(Entry { at: @now, event })
+}
 
 // Returns what has happened since the last call.
 pub fn Lab.take_entries(edit self) -> List<Entry> { replace(edit @entries, []) }
@@ -178,6 +184,9 @@ pub fn Lab.is_complete(self) -> Bool { @crashed.is_empty() }
 
 // The report's last line.
 pub fn Lab.verdict(self) -> Text {
+  claim result.starts_with("run incomplete") == not @is_complete()
+  claim if result == "run complete: converged" { @monitor.is_converged() }
+
   if not @is_complete() {
     names = @crashed.map(bridge => @topology.bridges[bridge].name)
     return "run incomplete: {names.join(", ")} crashed"
