@@ -5,6 +5,7 @@ import exec
 import json
 import streams { LineReader }
 import system
+import tasks
 import /share/config { BridgeConfig, EndpointName }
 import /share/protocol { Answer, Micros, Turn }
 
@@ -62,10 +63,13 @@ pub fn Bridges.exchange(edit self, turns: Map<Size, Turn>) -> List<(Size, Outcom
     @bridges[key].state = :working(turn.now_us)
     @working_count += 1
     @send(key, json.encode(turn))
-    @children.set_time_limit(key, @patience)
   }
 
-  while @working_count > 0 { @wait() }
+  @wait_until(all => all.working_count == 0)
+  for key, _ in turns {
+    if @bridges[key].state is :working(_) { @give_up_on(key, "it hung for {@patience}") }
+  }
+
   @take_outcomes()
 }
 
@@ -73,12 +77,13 @@ pub fn Bridges.exchange(edit self, turns: Map<Size, Turn>) -> List<(Size, Outcom
 // so cleanly.
 pub fn Bridges.close(edit self) -> List<(Size, Outcome)> {
   @is_closing = true
+  for key in 0..@bridges.size { @children.close(key) }
+  @wait_until(all => all.children.is_empty())
   for key in 0..@bridges.size {
-    @children.close(key)
-    @children.set_time_limit(key, @patience)
+    if @children.has(key) { @give_up_on(key, "it hung for {@patience}") }
   }
 
-  while not @children.is_empty() { @wait() }
+  @children.stop_all()
   @take_outcomes()
 }
 
@@ -87,13 +92,25 @@ fn Bridges.take_outcomes(edit self) -> List<(Size, Outcome)> {
   replace(edit @outcomes, [])
 }
 
-fn Bridges.wait(edit self) {
-  @children.wait()
+// Waits until `is_done`, or until patience runs out. The time is counted in slices, and not against
+// a deadline, so that suspending the lab with Ctrl-Z doesn't make a bridge seem to have hung.
+fn Bridges.wait_until(edit self, is_done: fn(Bridges) -> Bool) {
+  slice = max(@patience / 10, 1ms)
+  var waited = 0s
+  while waited < @patience and not is_done(self) {
+    before = Clock.monotonic()
+    tasks.limit_waits(slice, () => @children.wait())
+    waited += min(Clock.monotonic() - before, slice)
+    @handle_events()
+  }
+}
+
+fn Bridges.handle_events(edit self) {
   while @children.next() is some(event) {
     match take event {
       :output(key, bytes) => @read_output(key, bytes)
       :exited(key, result) => if not (@is_closing and result.status is :exited(0)) {
-        @give_up_on(key, @describe(result.status))
+        @give_up_on(key, describe(result.status))
       }
       :error(_, _) | :writable(_) => {}
     }
@@ -107,7 +124,6 @@ fn Bridges.read_output(edit self, key: Size, take bytes: List<u8>) {
         and @bridges[key].lines.next_from_buffer(edit rest, false) {
       answer = @bridges[key].read_answer()
       @settle(key, :idle, :answered(answer))
-      @children.set_time_limit(key, forever)
     }
   } catch e {
     @give_up_on(key, match e {
@@ -150,14 +166,13 @@ fn Bridges.settle(edit self, key: Size, state: State, take outcome: Outcome) {
   @outcomes.push((key, outcome))
 }
 
-fn Bridges.describe(self, status: exec.ExitStatus) -> Text {
+fn describe(status: exec.ExitStatus) -> Text {
   match status {
     :exited(code) => "it exited with code {code}"
     :killed(signal) => "it was killed by signal {signal}"
-    :timed_out => "it hung for {@patience}"
     :not_runnable => "its program can't be run"
     :failed(reason) => "its program didn't start: {reason}"
     :needs_terminal => "it tried to use the terminal"
-    :too_large | :canceled => "it was stopped"
+    :timed_out | :too_large | :canceled => "it was stopped"
   }
 }

@@ -1,6 +1,6 @@
 // These run the real lab on a simulated machine, with real bridges as its children.
 import exec { Script }
-import server/scenarios { CommandResult, run_command, start_command, wait, write_file }
+import server/scenarios { CommandResult, main_host, run_command, start_command, wait, write_file }
 import ./bridge/main as bridge
 
 with scenarios
@@ -130,4 +130,21 @@ test "a bridge that fails or hangs as it's closed has crashed too" {
 
   // It gets a turn at the start, and one for each of the four checks that reach it.
   expect_crash(Script { code: 7, steps: steps + [:read_to_end, :sleep(linger)] }, reason)
+}
+
+test "the time for which the lab is suspended isn't held against a bridge" {
+  with_lab(() => {
+    write_file("one", "bridge z\nrun 1s")
+    steps: List<exec.ScriptStep> = [
+      :read_until("now_us"),
+      :sleep(62s),
+      :stdout("\{}\n"),
+      :read_to_end,
+    ]
+    Exec.register("/b", Script { steps })
+    lab = start_command("one --bridge /b")
+    wait(1s)
+    main_host().pause(60s)
+    expect lab.wait_for_exit(5m) == 0
+  })
 }
