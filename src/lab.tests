@@ -200,3 +200,80 @@ test "a probe from a bridge that crashes, or has crashed, is abandoned" {
     run incomplete: a crashed
     """
 }
+
+// A line of bridges is a row of ports. Each bridge has two, and a link joins its second to the next
+// bridge's first.
+type FewLevels = Int where 2 <= it <= 4
+type Point = nothing | mip(FewLevels) | sends_left(FewLevels) | sends_right(FewLevels)
+type Row = List<(Point, Point)> where it.size <= 5
+
+// Walks along the row from the endpoint at `from`. Returns the endpoint that hears it, if any does,
+// and whether the two have the same level.
+fn listener(points: [Point], from: Size) -> (Size, Bool)? {
+  (level, step) = match points[from] {
+    :sends_left(level) => (level, -1)
+    :sends_right(level) => (level, 1)
+    :nothing | :mip(_) => return none
+  }
+
+  var at = from + step
+  while points.get(at) is some(point) {
+    match point {
+      :mip(other) if other > level => return none
+      :sends_left(other) if other >= level => return if step == 1 {
+        (at, other == level)
+      } else {
+        none
+      }
+      :sends_right(other) if other >= level => return if step == -1 {
+        (at, other == level)
+      } else {
+        none
+      }
+      else => at += step
+    }
+  }
+
+  none
+}
+
+// The endpoint at position n is x/(n + 1), and its peer is the one at `peers[n]`.
+fn row_file(points: [Point], peers: [Size?]) -> Text {
+  var file = "run 2s\n"
+  for at, point in points {
+    is_first = at % 2 == 0
+    if is_first { file.add("bridge b{at / 2}\n") }
+    file.add("port {at % 2}\n")
+    peer = if peers[at] is some(other) { "peers {other + 1}" } else { "" }
+    (left, right) = if is_first { ("down", "up") } else { ("up", "down") }
+    match point {
+      :nothing => {}
+      :mip(level) => file.add("mip level {level}\n")
+      :sends_left(level) => file.add("mep x/{at + 1} level {level} {left} {peer}\n")
+      :sends_right(level) => file.add("mep x/{at + 1} level {level} {right} {peer}\n")
+    }
+
+    if is_first and at > 0 { file.add("link b{at / 2 - 1}.1 b{at / 2}.0\n") }
+  }
+
+  file
+}
+
+test "any line of bridges converges just when a walk along it says so" (row: Row, victim: u8) {
+  points = row.flat_map(pair => [pair.0, pair.1][..].map(point => point))
+  var peers = List<Size?>.filled(points.size, none), is_leaky = false
+  for from in 0..points.size {
+    if listener(points, from) is some((at, is_same_level)) {
+      if is_same_level { peers[at] = from } else { is_leaky = true }
+    }
+  }
+
+  expect report_of(row_file(points, peers)).ends_with("run complete: converged") == not is_leaky
+
+  // With one peer left out or swapped for a wrong one, it ends without converging.
+  paired = List.filled_by(points.size, at => at).filter(at => peers[at] is not none)
+  if paired.is_empty() { return }
+  peers[paired[Int(victim) % paired.size]] = if victim < 128 { none } else { 99 }
+  report = report_of(row_file(points, peers))
+  expect report.contains("run complete: not converged at")
+}
