@@ -55,3 +55,11 @@ has out 'bridge z crashed: it hung for 200ms'
 exits_with 1 "$PROGRAM" chain --bridge ./absent
 has out "bridge a crashed: its program didn't start"
 has out 'run incomplete: a, m, z crashed'
+
+# In the example, each level's trace shows only that level's points.
+exits_with 0 "$PROGRAM" "$(dirname "$0")/../examples/nested.lab" --log
+has out 'hop 2: edge-b.customer in 22ms'
+has out 'hop 3: edge-b.customer in 20ms'
+has out 'trace from metro/1 to edge-b.customer: not reached in 5s'
+has out 'run complete: converged'
+has err '"msg":"link cut","link":"core.east -- edge-b.core"'

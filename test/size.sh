@@ -1,0 +1,38 @@
+#!/bin/sh
+# Runs the built lab on a wide network and a long one, with a process for each bridge.
+set -eu
+
+# 100 endpoints round a hub, each of which expects all the others, over links that lose frames.
+awk -v n=100 'BEGIN {
+  print "bridge hub"
+  for (i = 1; i <= n; i++) print "port " i "\nmip level 5"
+  for (i = 1; i <= n; i++) {
+    peers = ""
+    for (j = 1; j <= n; j++) if (j != i) peers = peers (peers == "" ? "" : ",") j
+    print "bridge b" i "\nport 1\nmep acme/" i " level 5 down peers " peers
+    print "link b" i ".1 hub." i " delay " (1000 + 7 * i) "us loss 0.1%"
+  }
+  print "at 2.5s cut b1.1\nrun 7s"
+}' > star
+"$PROGRAM" star > first
+grep -q '  converged' first
+[ "$(grep -c 'raises: loss of continuity with peer 1$' first)" = 99 ]
+
+# However the processes are scheduled, the same frames are lost.
+"$PROGRAM" star > second
+cmp first second
+
+# A trace of 255 hops, which is as far as one goes.
+awk -v n=256 'BEGIN {
+  print "bridge b1\nport east\nmep acme/1 level 5 down peers 2"
+  for (i = 2; i <= n; i++) {
+    print "bridge b" i "\nport east\nport west"
+    print (i < n ? "mip level 5" : "mep acme/2 level 5 down peers 1")
+    print "link b" (i - 1) ".east b" i ".west"
+  }
+  print "at 1s trace acme/1 to b" n ".west\nrun 2s"
+}' > line
+"$PROGRAM" line > out
+grep -q 'hop 255: b256.west in 510ms' out
+[ "$(grep -c ' hop ' out)" = 255 ]
+grep -q 'run complete: converged' out
