@@ -11,3 +11,16 @@
 4. The lab says "converged" only when every endpoint sees exactly its configured peers: none missing, and no strangers.
 5. A bridge that crashes is reported by name, and the run is marked incomplete.
 6. The same topology file always gives the same report.
+
+## Other rules
+- An endpoint's name, such as acme/1, is unique in the file, and it can't be its own peer. A peer needn't exist, and is then lost.
+- Names are made of ASCII letters, digits, `-`, `_` and `/`. The standard limits an association's to 45 characters, and an id to 1 to 8191.
+- A port has one link at most, and one point for each level, except that an up and a down endpoint may share a level. There are no VLANs.
+- A frame that crosses a port meets the endpoints that face it, then the intermediate points, then the backs of the other endpoints. So an intermediate point doesn't hide a lower endpoint on its own port.
+- An endpoint sends its first check at time 0. It loses a peer after 3.5 intervals of silence, even one that it never saw.
+- A check from another association or a lower level, from an id that isn't a peer, or at another interval raises a fault until 3.5 of the sender's intervals after the last one. Such a sender is a stranger, and prevents convergence. A peer's remote defect doesn't.
+- "Sees every expected peer" is reported once for each endpoint, and not for one that has no peers. Convergence is reported each time that it's gained or lost.
+- Steps at the same time are taken in the file's order, and before any frame arrives. A step after the run's end is refused.
+- A loopback is one message. It and a trace wait 5 s for replies, or until the run ends. A trace goes 255 hops at most, and each intermediate point is a hop.
+- An intermediate point takes part in a trace only if it has heard the target on its far side, and it never forgets an address. So send a loopback to an intermediate point before you trace to it.
+- A bridge counts as crashed if it doesn't start, exits early or with an error, breaks the protocol, or takes longer than `--patience` (10 s) to answer or exit. It isn't restarted, and the run goes on without it.
