@@ -76,6 +76,9 @@ pub fn Relay.send(edit self, from: PortId, take bytes: List<u8>, now: Duration) 
 // The frames that are on the link are lost.
 pub fn Relay.cut(edit self, link: Size) {
   claim @links == old @links and @cut_links.has(link) and @cut_links.has_all(old @cut_links)
+  claim every flight in @flights.items() {
+    any before in old @flights.items() { identical(before, flight) }
+  }
 
   @cut_links.add(link)
   @flights.retain(flight => flight.link != link, is_earlier)
@@ -95,6 +98,10 @@ pub fn Relay.next_arrival(self) -> Duration? { @flights.peek()?.arrives }
 // Returns the next frame that has arrived by now.
 pub fn Relay.deliver(edit self, now: Duration) -> Flight? {
   claim @links == old @links and @cut_links == old @cut_links
+  claim every flight in @flights.items() {
+    any before in old @flights.items() { identical(before, flight) }
+  }
+
   claim if result is some(flight) {
     any sent in old @flights.items() { identical(sent, flight) }
   }
