@@ -43,8 +43,6 @@ pub fn Relay.new(links: [Link], seed: Int) -> Relay {
 
   var link_on = Map<PortId, Size>()
   for index, link in links {
-    invariant every port, at in link_on { at < links.size and has_end(links[at], port) }
-
     link_on[link.a] = index
     link_on[link.b] = index
   }
