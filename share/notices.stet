@@ -15,3 +15,22 @@ pub type Fault =
   | cross_connect(Stranger)     // This sender is in another association, or at a lower level.
 
 pub data Stranger { name: EndpointName, level: Level }
+
+// What an endpoint's notices so far say. The bridge's proofs and the lab's meet in these terms.
+
+// Whether the latest word on this peer is that it was found.
+pub spec fn says_seen(notices: [Notice], id: EndpointId) -> Bool {
+  latest = notices.last() else return false
+  if latest == :found(id) { return true }
+  latest != :raised(:lost(id)) and says_seen(notices[..notices.size - 1], id)
+}
+
+// Whether this fault was raised, and hasn't been cleared since.
+pub spec fn says_raised(notices: [Notice], fault: Fault) -> Bool {
+  latest = notices.last() else return false
+  if latest == :raised(fault) { return true }
+  latest != :cleared(fault) and says_raised(notices[..notices.size - 1], fault)
+}
+
+// Whether the fault stands for a sender who shouldn't be heard at all.
+pub spec fn is_about_a_stranger(fault: Fault) -> Bool { fault is not :lost(_) | :remote_defect(_) }

@@ -1,7 +1,7 @@
 // Follows what each endpoint sees, from its bridge's notices.
 import /share/cfm { EndpointId }
 import /share/config { EndpointConfig, EndpointName }
-import /share/notices { Fault, Notice }
+import /share/notices { Fault, Notice, is_about_a_stranger, says_raised, says_seen }
 
 // `strangers` has the faults that stand for a sender who shouldn't be heard at all.
 type View {
@@ -9,16 +9,24 @@ type View {
   seen: Set<EndpointId> = Set(),
   strangers: Set<Fault> = Set(),
   has_crashed: Bool = false,
+  news: ProofOnly<List<Notice>> = proof_only([]),
 }
+  claim every id: EndpointId { @seen.has(id) == says_seen(@news, id) }
+  claim every fault: Fault {
+    @strangers.has(fault) == (is_about_a_stranger(fault) and says_raised(@news, fault))
+  }
 
 fn View.is_exact(self) -> Bool {
+  claim result == (not @has_crashed and says_exactly(@news, @peers))
+
   not @has_crashed and @strangers.is_empty() and @seen == @peers
 }
 
-spec fn sees_exactly_its_peers(view: View) -> Bool {
-  not view.has_crashed
-    and view.strangers.size == 0
-    and every id: EndpointId { view.seen.has(id) == view.peers.has(id) }
+// Whether an endpoint's notices say that it sees all of these peers, and nobody else.
+pub spec fn says_exactly(news: [Notice], peers: Set<EndpointId>) -> Bool {
+  (every id: EndpointId { says_seen(news, id) == peers.has(id) }) and every fault: Fault {
+    not (is_about_a_stranger(fault) and says_raised(news, fault))
+  }
 }
 
 table is_stranger(fault: Fault) -> Bool {
@@ -27,6 +35,7 @@ table is_stranger(fault: Fault) -> Bool {
 }
 
 fn View.note(edit self, notice: Notice) {
+  @news = proof_only(@news + [notice])
   match notice {
     :found(id) => @seen.add(id)
     :raised(:lost(id)) => @seen.swap_remove(id)
@@ -39,12 +48,22 @@ pub type Monitor { views: Map<EndpointName, View> = Map(), unsettled: Set<Endpoi
   claim every name, view in @views { @unsettled.has(name) == not view.is_exact() }
   claim every name in @unsettled { @views.has(name) }
 
+// Whether nothing has changed for any endpoint but this one.
+spec fn differ_only_at(after: Monitor, before: Monitor, name: EndpointName) -> Bool {
+  every other: EndpointName {
+    other == name or identical(after.views.get(other), before.views.get(other))
+  }
+}
+
 pub fn Monitor.new() -> Monitor { Monitor {} }
 
 pub fn Monitor.watch(edit self, endpoint: EndpointConfig) {
   claim @views.get(endpoint.name) is some(view)
     and view.seen.is_empty()
     and view.peers == Set.of(endpoint.peers)
+    and view.news == []
+    and not view.has_crashed
+  claim differ_only_at(self, old self, endpoint.name)
 
   @views[endpoint.name] = View { peers: Set.of(endpoint.peers) }
   reassess(edit @unsettled, endpoint.name, @views[endpoint.name])
@@ -55,6 +74,11 @@ fn reassess(edit unsettled: Set<EndpointName>, name: EndpointName, view: View) {
 }
 
 pub fn Monitor.note(edit self, name: EndpointName, notice: Notice) {
+  claim @views[name].news == old @views[name].news + [notice]
+  claim identical(@views[name].peers, old @views[name].peers)
+  claim @views[name].has_crashed == old @views[name].has_crashed
+  claim differ_only_at(self, old self, name)
+
   // The news of a lost peer or of a stranger never leaves the network looking converged.
   claim if notice is :raised(:lost(id)) and @views[name].peers.has(id) { not @is_converged() }
   claim if notice is :raised(:unexpected(_) | :cross_connect(_) | :wrong_interval(_)) {
@@ -67,6 +91,8 @@ pub fn Monitor.note(edit self, name: EndpointName, notice: Notice) {
 
 // An endpoint whose bridge has crashed sees nothing, whatever it last said.
 pub fn Monitor.note_crash(edit self, name: EndpointName) {
+  claim identical(@views[name], View { ..old @views[name], has_crashed: true })
+  claim differ_only_at(self, old self, name)
   claim not @is_converged()
 
   @views[name].has_crashed = true
@@ -74,18 +100,27 @@ pub fn Monitor.note_crash(edit self, name: EndpointName) {
 }
 
 pub fn Monitor.is_converged(self) -> Bool {
-  claim result == every _, view in @views { sees_exactly_its_peers(view) }
+  claim result
+    == every _, view in @views { not view.has_crashed and says_exactly(view.news, view.peers) }
 
   @unsettled.is_empty()
 }
 
 // This ignores strangers.
 pub fn Monitor.sees_every_peer(self, name: EndpointName) -> Bool {
+  claim result
+    == (not @views[name].has_crashed
+      and every id in @views[name].peers { says_seen(@views[name].news, id) })
+
   view = @views[name]
   not view.has_crashed and view.seen.has_all(view.peers)
 }
 
 // The endpoints that keep the network from converging, in the order of the topology file.
 pub fn Monitor.holdouts(self) -> List<EndpointName> {
+  claim every name: EndpointName {
+    result.has(name) == (@views.get(name) is some(view) and not view.is_exact())
+  }
+
   @views.keys().filter(name => @unsettled.has(name))
 }

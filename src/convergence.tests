@@ -63,3 +63,23 @@ test "an endpoint on a crashed bridge counts" {
   monitor.note_crash(acme(2))
   expect monitor.holdouts() == [acme(2)] and not monitor.sees_every_peer(acme(2))
 }
+
+test "each of two strangers counts until its own fault clears" {
+  faults = [Fault.unexpected(8), Fault.unexpected(9), Fault.wrong_interval(1)]
+  first = each(0..3)
+  second = (first + each(1, 2)) % 3
+  var monitor = converged()
+  monitor.note(acme(2), :raised(faults[first]))
+  monitor.note(acme(2), :raised(faults[second]))
+  monitor.note(acme(2), :cleared(faults[first]))
+  expect monitor.holdouts() == [acme(2)]
+  monitor.note(acme(2), :cleared(faults[second]))
+  expect monitor.is_converged()
+}
+
+test "clearing a fault that isn't a stranger's leaves the strangers" {
+  var monitor = converged()
+  monitor.note(acme(2), :raised(:unexpected(9)))
+  monitor.note(acme(2), :cleared(each(Fault.lost(1), Fault.remote_defect(1))))
+  expect monitor.holdouts() == [acme(2)]
+}
