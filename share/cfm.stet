@@ -24,4 +24,8 @@ pub table Interval | code: u8 | word: Str | period: Duration {
 }
 
 // How long a continuity check is remembered: three and a half intervals.
-pub fn Interval.lifetime(self) -> Duration { @period * 7 / 2 }
+pub fn Interval.lifetime(self) -> Duration {
+  claim result == @period * 3 + @period / 2
+
+  @period * 7 / 2
+}

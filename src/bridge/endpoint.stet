@@ -21,8 +21,35 @@ pub type Endpoint {
   sequence: u32 = 0,
   notices: List<Notice> = [],
 }
+  claim every id: EndpointId { @peers.has(id) == @config.peers.has(id) }
+  claim every method { @config == old @config }
+
+// Whether the check is from one of the endpoint's peers, and agrees with how it's configured.
+spec fn is_expected(config: EndpointConfig, check: Continuity, level: Level) -> Bool {
+  config.peers.has(check.sender)
+    and check.association == config.name.association
+    and level == config.level
+    and check.interval == config.interval
+}
+
+// The fault that the standard gives for a check that isn't expected.
+spec fn fault_for(config: EndpointConfig, check: Continuity, level: Level) -> Fault {
+  name = EndpointName { association: check.association, id: check.sender }
+  if check.association == config.name.association and level == config.level {
+    if config.peers.has(check.sender) {
+      :wrong_interval(check.sender)
+    } else {
+      :unexpected(check.sender)
+    }
+  } else {
+    :cross_connect(Stranger { name, level })
+  }
+}
 
 pub fn Endpoint.new(config: EndpointConfig) -> Endpoint {
+  claim result.config == config and result.intrusions.is_empty()
+  claim every _, peer in result.peers { peer == :awaited(config.interval.lifetime()) }
+
   deadline = config.interval.lifetime()
   Endpoint { config, peers: Map.of(config.peers, id => (id, Peer.awaited(deadline))) }
 }
@@ -43,6 +70,28 @@ fn Endpoint.intrusion(self, check: Continuity, level: Level) -> Fault? {
 }
 
 pub fn Endpoint.hear(edit self, check: Continuity, level: Level, now: Duration) {
+  spec is_peer = is_expected(old @config, check, level)
+  spec until = now + check.interval.lifetime()
+
+  // The sender is remembered for a lifetime, as a peer or else as a stranger. Nobody else changes.
+  claim every id: EndpointId {
+    @peers.get(id)
+      == if is_peer and id == check.sender {
+        :seen(until, check.has_defect)
+      } else {
+        (old @peers).get(id)
+      }
+  }
+
+  claim every fault: Fault {
+    @intrusions.get(fault)
+      == if not is_peer and fault == fault_for(@config, check, level) {
+        until
+      } else {
+        (old @intrusions).get(fault)
+      }
+  }
+
   deadline = now + check.interval.lifetime()
   if @intrusion(check, level) is some(fault) {
     if not @intrusions.has(fault) { @notices.push(:raised(fault)) }
@@ -62,6 +111,20 @@ pub fn Endpoint.hear(edit self, check: Continuity, level: Level, now: Duration) 
 
 // Forgets the senders that have been silent for too long.
 pub fn Endpoint.expire(edit self, now: Duration) {
+  // Each sender is forgotten at its own deadline, and no sooner.
+  claim every id, peer in old @peers {
+    @peers[id] == if peer.deadline() is some(deadline) and deadline <= now { :lost } else { peer }
+  }
+
+  claim every fault: Fault {
+    @intrusions.get(fault)
+      == if (old @intrusions).get(fault) is some(deadline) and deadline > now {
+        deadline
+      } else {
+        none
+      }
+  }
+
   for id, edit peer in @peers {
     if peer.deadline() is some(deadline) and deadline <= now {
       @notices.push(:raised(:lost(id)))
@@ -79,6 +142,10 @@ pub fn Endpoint.expire(edit self, now: Duration) {
 
 // Returns the continuity check to send, if one is due.
 pub fn Endpoint.due_check(edit self, now: Duration) -> Continuity? {
+  claim identical(@peers, old @peers) and identical(@intrusions, old @intrusions)
+  claim (result is none) == (now < old @next_check)
+  claim @next_check == if result is none { old @next_check } else { now + @config.interval.period }
+
   if now < @next_check { return none }
   @next_check = now + @config.interval.period
   @sequence = @sequence +% 1  // The standard's counter wraps.
@@ -96,6 +163,17 @@ pub fn Endpoint.due_check(edit self, now: Duration) -> Continuity? {
 
 // The next time at which `expire` or `due_check` has something to do.
 pub fn Endpoint.next_wake(self) -> Duration {
+  // It sleeps through no deadline, and doesn't wake for nothing.
+  claim result <= @next_check
+  claim every _, peer in @peers {
+    if peer.deadline() is some(deadline) { result <= deadline }
+  }
+
+  claim every _, deadline in @intrusions { result <= deadline }
+  claim result == @next_check
+    or (any _, peer in @peers { peer.deadline() == result })
+    or any _, deadline in @intrusions { deadline == result }
+
   var soonest = @next_check
   for _, peer in @peers {
     if peer.deadline() is some(deadline) { soonest = min(soonest, deadline) }

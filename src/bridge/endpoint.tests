@@ -84,3 +84,17 @@ test "a wrong check raises a fault and finds no peer, and the fault clears when 
   expect endpoint.after_waiting(end - 1us) == [:raised(:lost(2))]
   expect endpoint.after_waiting(end) == [:cleared(fault)]
 }
+
+test "each stranger's fault clears at its own deadline, and the endpoint wakes for it" {
+  var endpoint = acme_1()
+  _ = endpoint.due_check(0s)
+  endpoint.hear(Continuity { ..good, sender: 8, interval: :every_10ms }, 4, 0s)
+  endpoint.hear(Continuity { ..good, sender: 9, interval: :every_100ms }, 4, 0s)
+  expect endpoint.take_notices() == [:raised(:unexpected(8)), :raised(:unexpected(9))]
+
+  expect endpoint.next_wake() == 35ms
+  expect endpoint.after_waiting(35ms) == [:cleared(:unexpected(8))]
+  expect endpoint.next_wake() == 350ms
+  expect endpoint.after_waiting(350ms) == [:cleared(:unexpected(9))]
+  expect endpoint.next_wake() == 1s
+}
