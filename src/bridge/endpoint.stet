@@ -1,7 +1,7 @@
 // A maintenance endpoint's continuity checks. A time is a Duration since the start of the run.
 import /share/cfm { EndpointId, Level }
 import /share/config { EndpointConfig, EndpointName }
-import /share/notices { Fault, Notice, Stranger }
+import /share/notices { Fault, Notice, Stranger, is_about_a_stranger, says_raised, says_seen }
 import ./frames { Continuity }
 
 type Peer = awaited(deadline: Duration) | seen(deadline: Duration, has_defect: Bool) | lost
@@ -20,9 +20,32 @@ pub type Endpoint {
   next_check: Duration = 0s,
   sequence: u32 = 0,
   notices: List<Notice> = [],
+  taken: ProofOnly<List<Notice>> = proof_only([]),
 }
   claim every id: EndpointId { @peers.has(id) == @config.peers.has(id) }
+  claim every fault, _ in @intrusions { is_about_a_stranger(fault) }
   claim every method { @config == old @config }
+
+  // Its notices so far say just which peers it sees, and which faults it has.
+  claim every id: EndpointId {
+    says_seen(@taken + @notices, id) == (@peers.get(id) is some(:seen(_, _)))
+  }
+
+  claim every fault: Fault {
+    says_raised(@taken + @notices, fault) == has_fault(@peers, @intrusions, fault)
+  }
+
+spec fn has_fault(
+  peers: Map<EndpointId, Peer>,
+  intrusions: Map<Fault, Duration>,
+  fault: Fault,
+) -> Bool {
+  match fault {
+    :lost(id) => peers.get(id) is some(:lost)
+    :remote_defect(id) => peers.get(id) is some(:seen(_, true))
+    :wrong_interval(_) | :unexpected(_) | :cross_connect(_) => intrusions.has(fault)
+  }
+}
 
 // Whether the check is from one of the endpoint's peers, and agrees with how it's configured.
 spec fn is_expected(config: EndpointConfig, check: Continuity, level: Level) -> Bool {
@@ -47,7 +70,7 @@ spec fn fault_for(config: EndpointConfig, check: Continuity, level: Level) -> Fa
 }
 
 pub fn Endpoint.new(config: EndpointConfig) -> Endpoint {
-  claim result.config == config and result.intrusions.is_empty()
+  claim result.config == config and result.taken == [] and result.intrusions.is_empty()
   claim every _, peer in result.peers { peer == :awaited(config.interval.lifetime()) }
 
   deadline = config.interval.lifetime()
@@ -55,7 +78,13 @@ pub fn Endpoint.new(config: EndpointConfig) -> Endpoint {
 }
 
 // Returns what has happened since the last call.
-pub fn Endpoint.take_notices(edit self) -> List<Notice> { replace(edit @notices, []) }
+pub fn Endpoint.take_notices(edit self) -> List<Notice> {
+  claim @taken == old @taken + result and @notices.is_empty()
+  claim identical(@peers, old @peers) and identical(@intrusions, old @intrusions)
+
+  @taken = proof_only(@taken + @notices)
+  replace(edit @notices, [])
+}
 
 // Returns the fault that a check raises, or none if it's a good one from a configured peer.
 fn Endpoint.intrusion(self, check: Continuity, level: Level) -> Fault? {
@@ -72,6 +101,8 @@ fn Endpoint.intrusion(self, check: Continuity, level: Level) -> Fault? {
 pub fn Endpoint.hear(edit self, check: Continuity, level: Level, now: Duration) {
   spec is_peer = is_expected(old @config, check, level)
   spec until = now + check.interval.lifetime()
+
+  claim @taken == old @taken
 
   // The sender is remembered for a lifetime, as a peer or else as a stranger. Nobody else changes.
   claim every id: EndpointId {
@@ -111,6 +142,8 @@ pub fn Endpoint.hear(edit self, check: Continuity, level: Level, now: Duration) 
 
 // Forgets the senders that have been silent for too long.
 pub fn Endpoint.expire(edit self, now: Duration) {
+  claim @taken == old @taken
+
   // Each sender is forgotten at its own deadline, and no sooner.
   claim every id, peer in old @peers {
     @peers[id] == if peer.deadline() is some(deadline) and deadline <= now { :lost } else { peer }
@@ -126,6 +159,10 @@ pub fn Endpoint.expire(edit self, now: Duration) {
   }
 
   for id, edit peer in @peers {
+    invariant every fault: Fault {
+      says_raised(@taken + @notices, fault) == has_fault(@peers, @intrusions, fault)
+    }
+
     if peer.deadline() is some(deadline) and deadline <= now {
       @notices.push(:raised(:lost(id)))
       if peer is :seen(_, true) { @notices.push(:cleared(:remote_defect(id))) }
@@ -134,6 +171,12 @@ pub fn Endpoint.expire(edit self, now: Duration) {
   }
 
   for fault, deadline in @intrusions {
+    invariant every each: Fault {
+      is_cleared = @intrusions.get(each) is some(until) and until <= now and not _rest.has(each)
+      says_raised(@taken + @notices, each)
+        == (has_fault(@peers, @intrusions, each) and not is_cleared)
+    }
+
     if deadline <= now { @notices.push(:cleared(fault)) }
   }
 
@@ -142,7 +185,7 @@ pub fn Endpoint.expire(edit self, now: Duration) {
 
 // Returns the continuity check to send, if one is due.
 pub fn Endpoint.due_check(edit self, now: Duration) -> Continuity? {
-  claim identical(@peers, old @peers) and identical(@intrusions, old @intrusions)
+  claim identical(self, Endpoint { ..old self, next_check: @next_check, sequence: @sequence })
   claim (result is none) == (now < old @next_check)
   claim @next_check == if result is none { old @next_check } else { now + @config.interval.period }
 
