@@ -46,5 +46,9 @@ pub data PortConfig {
 pub data BridgeConfig is Json { name: Text, ports: List<PortConfig> = [] }
 
 pub fn BridgeConfig.endpoints(self) -> List<EndpointConfig> {
+  claim every port in @ports {
+    every endpoint in port.endpoints { result.has(endpoint) }
+  }
+
   @ports.flat_map(port => port.endpoints)
 }

@@ -25,6 +25,11 @@ pub data Reply { probe: ProbeId, from: Address, hop: u8 = 1, is_target: Bool = t
 
 pub data Report { endpoint: EndpointName, notice: Notice }
 
+// The notices that are from one endpoint, in order.
+pub spec fn notices_of(reports: [Report], endpoint: EndpointName) -> [Notice] {
+  reports.filter(report => report.endpoint == endpoint).map(report => report.notice)
+}
+
 // `wake_us` is when the bridge wants its next turn, if no frame comes for it before then.
 pub data Answer is Json {
   frames: List<PortFrame> = [],

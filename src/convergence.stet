@@ -1,6 +1,6 @@
 // Follows what each endpoint sees, from its bridge's notices.
 import /share/cfm { EndpointId }
-import /share/config { EndpointConfig, EndpointName }
+import /share/config { BridgeConfig, EndpointConfig, EndpointName }
 import /share/notices { Fault, Notice, is_about_a_stranger, says_raised, says_seen }
 
 // `strangers` has the faults that stand for a sender who shouldn't be heard at all.
@@ -23,7 +23,7 @@ fn View.is_exact(self) -> Bool {
 }
 
 // Whether an endpoint's notices say that it sees all of these peers, and nobody else.
-pub spec fn says_exactly(news: [Notice], peers: Set<EndpointId>) -> Bool {
+spec fn says_exactly(news: [Notice], peers: Set<EndpointId>) -> Bool {
   (every id: EndpointId { says_seen(news, id) == peers.has(id) }) and every fault: Fault {
     not (is_about_a_stranger(fault) and says_raised(news, fault))
   }
@@ -48,6 +48,30 @@ pub type Monitor { views: Map<EndpointName, View> = Map(), unsettled: Set<Endpoi
   claim every name, view in @views { @unsettled.has(name) == not view.is_exact() }
   claim every name in @unsettled { @views.has(name) }
 
+pub spec fn Monitor.has_crashed(self, name: EndpointName) -> Bool {
+  @views.get(name) is some(view) and view.has_crashed
+}
+
+pub spec fn Monitor.news(self, name: EndpointName) -> [Notice] {
+  if @views.get(name) is some(view) { view.news } else { [] }
+}
+
+// Whether it judges this endpoint by the peers that the endpoint is configured with.
+pub spec fn Monitor.expects_peers_of(self, endpoint: EndpointConfig) -> Bool {
+  @views.get(endpoint.name) is some(view)
+    and every id: EndpointId { view.peers.has(id) == endpoint.peers.has(id) }
+}
+
+// Whether the endpoint's bridge is running, and it has said that it sees just its configured peers.
+pub spec fn Monitor.is_satisfied(self, endpoint: EndpointConfig) -> Bool {
+  news = @news(endpoint.name)
+  not @has_crashed(endpoint.name)
+    and (every id: EndpointId { says_seen(news, id) == endpoint.peers.has(id) })
+    and every fault: Fault {
+      not (is_about_a_stranger(fault) and says_raised(news, fault))
+    }
+}
+
 // Whether nothing has changed for any endpoint but this one.
 spec fn differ_only_at(after: Monitor, before: Monitor, name: EndpointName) -> Bool {
   every other: EndpointName {
@@ -55,9 +79,25 @@ spec fn differ_only_at(after: Monitor, before: Monitor, name: EndpointName) -> B
   }
 }
 
-pub fn Monitor.new() -> Monitor { Monitor {} }
+// The endpoints' names have to differ, as a topology file's do.
+pub fn Monitor.new(bridges: [BridgeConfig]) -> Monitor {
+  claim every bridge in bridges {
+    every endpoint in bridge.endpoints() { result.expects_peers_of(endpoint) }
+  }
 
-pub fn Monitor.watch(edit self, endpoint: EndpointConfig) {
+  claim every name: EndpointName { result.news(name) == [] }
+
+  var monitor = Monitor {}
+  for bridge in bridges {
+    for endpoint in bridge.endpoints() { monitor.watch(endpoint) }
+  }
+
+  monitor
+}
+
+fn Monitor.watch(edit self, endpoint: EndpointConfig) {
+  require not @views.has(endpoint.name)
+
   claim @views.get(endpoint.name) is some(view)
     and view.seen.is_empty()
     and view.peers == Set.of(endpoint.peers)
@@ -102,6 +142,10 @@ pub fn Monitor.note_crash(edit self, name: EndpointName) {
 pub fn Monitor.is_converged(self) -> Bool {
   claim result
     == every _, view in @views { not view.has_crashed and says_exactly(view.news, view.peers) }
+
+  claim every endpoint: EndpointConfig {
+    if result and @expects_peers_of(endpoint) { @is_satisfied(endpoint) }
+  }
 
   @unsettled.is_empty()
 }

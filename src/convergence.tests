@@ -4,7 +4,7 @@ fn acme(id: EndpointId) -> EndpointName { EndpointName { association: "acme", id
 
 // acme/1 expects 2 and 3, and acme/2 expects only 1.
 fn watching() -> Monitor {
-  var monitor = Monitor()
+  var monitor = Monitor([])
   monitor.watch(EndpointConfig { name: acme(1), level: 1, faces: :wire, peers: [2, 3] })
   monitor.watch(EndpointConfig { name: acme(2), level: 1, faces: :wire, peers: [1] })
   monitor

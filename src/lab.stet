@@ -3,7 +3,7 @@
 // A run is a series of rounds. In each, the bridges that have something to do take a turn.
 import /share/cfm { Address }
 import /share/config { EndpointName }
-import /share/protocol { Answer, Order, PortFrame, Report, Turn }
+import /share/protocol { Answer, Order, PortFrame, Report, Turn, notices_of }
 import ./convergence { Monitor }
 import ./events { Entry, Event }
 import ./probes { Finished, Probe, Probes }
@@ -26,19 +26,44 @@ pub type Lab {
 }
   // Nothing makes an incomplete run complete again.
   claim every method { @crashed.size >= old @crashed.size }
+  claim every method { identical(@topology, old @topology) }
+
+  // No endpoint is overlooked, and each is judged by the peers that it's configured with.
+  claim every bridge in @topology.bridges {
+    every endpoint in bridge.endpoints() { @monitor.expects_peers_of(endpoint) }
+  }
+
+  // Once a bridge has crashed, what any of its endpoints last said no longer counts.
+  claim every bridge in @crashed {
+    bridge < @topology.bridges.size and every endpoint in @topology.bridges[bridge].endpoints() {
+      @monitor.has_crashed(endpoint.name)
+    }
+  }
+
+// Whether every endpoint in the topology is on a running bridge, and has said that it sees exactly
+// its configured peers.
+spec fn Lab.all_see_their_peers(self) -> Bool {
+  every index, bridge in @topology.bridges {
+    every endpoint in bridge.endpoints() {
+      not @crashed.has(index) and @monitor.is_satisfied(endpoint)
+    }
+  }
+}
 
 pub fn Lab.new(topology: Topology) -> Lab {
+  claim identical(result.topology, topology) and result.is_complete()
+  claim every name: EndpointName { result.monitor.news(name) == [] }
+
   var lab = Lab {
     topology,
     relay: Relay(topology.links, topology.seed),
-    monitor: Monitor(),
+    monitor: Monitor(topology.bridges),
     port_names: topology.port_names(),
     wakes: List.filled(topology.bridges.size, some(0s)),
     awaiting_peers: Set(),
   }
 
   for endpoint in topology.bridges.flat_map(bridge => bridge.endpoints()) {
-    lab.monitor.watch(endpoint)
     if not endpoint.peers.is_empty() { lab.awaiting_peers.add(endpoint.name) }
   }
 
@@ -50,7 +75,7 @@ pub fn Lab.new(topology: Topology) -> Lab {
 }
 
 fn Lab.report(edit self, take event: Event) {
-  proved require if event is :converged { @monitor.is_converged() }
+  proved require if event is :converged { @monitor.is_converged() and @all_see_their_peers() }
 
   @entries.push(Entry { at: @now, event })
 }
@@ -124,23 +149,44 @@ fn Lab.abandon_probes(edit self, bridge: Size) {
 }
 
 fn Lab.report_probes(edit self, take probes: List<Finished>) {
+  claim identical(self, Lab { ..old self, entries: @entries })
+  claim (old @entries).is_prefix_of(@entries)
+
   for finished in take probes { @report(:probed(finished)) }
 }
 
 pub fn Lab.accept(edit self, bridge: Size, take answer: Answer) {
-  @wakes[bridge] = answer.wake_us.map(micros => micros * 1us)
-  for frame in take answer.frames {
+  // Each notice is entered under its own endpoint, once and in order.
+  claim every name: EndpointName {
+    @monitor.news(name) == old @monitor.news(name) + notices_of((old answer).reports, name)
+  }
+
+  Answer { frames, reports, replies, wake_us } = take answer
+  @wakes[bridge] = wake_us.map(micros => micros * 1us)
+  for frame in take frames {
     @relay.send(PortId { bridge, port: frame.port }, frame.bytes, @now)
   }
 
-  for report in answer.reports { @note(report) }
-  for reply in answer.replies {
+  for at, report in reports {
+    invariant every name: EndpointName {
+      @monitor.news(name) == old @monitor.news(name) + notices_of(reports[..at], name)
+    }
+
+    @note(report)
+  }
+
+  for reply in replies {
     port = @port_names.get(reply.from) else "the unknown address {reply.from.hex(12)}"
     @report_probes(@probes.hear(reply, port, @now))
   }
 }
 
 fn Lab.note(edit self, report: Report) {
+  claim every other: EndpointName {
+    @monitor.news(other)
+      == old @monitor.news(other) + if other == report.endpoint { [report.notice] } else { [] }
+  }
+
   name = report.endpoint
   @monitor.note(name, report.notice)
   match report.notice {
@@ -154,7 +200,7 @@ fn Lab.note(edit self, report: Report) {
 
 // The run goes on without the bridge, so that the others can be seen to notice.
 pub fn Lab.lose_bridge(edit self, bridge: Size, reason: Str) {
-  claim not @is_complete()
+  claim not @is_complete() and @crashed == old @crashed + [bridge]
   claim any entry in @entries {
     entry.event is :crashed(name, _) and name == @topology.bridges[bridge].name
   }
@@ -168,6 +214,14 @@ pub fn Lab.lose_bridge(edit self, bridge: Size, reason: Str) {
 
 // A link with no delay takes another round to deliver, so nothing is judged until that's over.
 pub fn Lab.end_round(edit self) {
+  // Each gain or loss of convergence is reported.
+  claim @relay.next_arrival() == @now or @is_converged == @monitor.is_converged()
+  claim if @is_converged != old @is_converged {
+    @entries.last() is some(entry)
+      and entry.at == @now
+      and entry.event == if @is_converged { :converged } else { :diverged }
+  }
+
   if @relay.next_arrival() == @now { return }
   @report_probes(@probes.expire(@now))
   if @monitor.is_converged() == @is_converged { return }
@@ -185,7 +239,9 @@ pub fn Lab.is_complete(self) -> Bool { @crashed.is_empty() }
 // The report's last line.
 pub fn Lab.verdict(self) -> Text {
   claim result.starts_with("run incomplete") == not @is_complete()
-  claim if result == "run complete: converged" { @monitor.is_converged() }
+  claim if result == "run complete: converged" {
+    @monitor.is_converged() and @all_see_their_peers()
+  }
 
   if not @is_complete() {
     names = @crashed.map(bridge => @topology.bridges[bridge].name)

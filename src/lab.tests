@@ -133,6 +133,18 @@ test "the others go on without a bridge that has crashed" {
     """
 }
 
+test "a crash counts against every endpoint of its bridge, and no other" {
+  file = """
+    bridge a\nport 1\nmep x/1 level 1 down\nmep x/2 level 2 down\nport 2\nmep x/3 level 3 down
+    bridge z\nport 1\nmep x/4 level 1 down
+    run 1s
+    """
+  var lab = Lab(topology_file.parse(file))
+  expect lab.monitor.is_converged()
+  lab.lose_bridge(0, "bad luck")
+  expect lab.monitor.holdouts().map(name => name.id) == [1, 2, 3]
+}
+
 test "a loopback reaches an endpoint or an intermediate point of its level, and nothing else" {
   script = """
     at 1s loopback acme/1 to z.1
