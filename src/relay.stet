@@ -22,6 +22,8 @@ pub type Relay {
   sent_count: Int = 0,
 }
   claim every port, link in @link_on { link < @links.size and has_end(@links[link], port) }
+  claim every link in @links { @link_on.has(link.a) and @link_on.has(link.b) }
+  claim is_heap(@flights.items(), is_earlier)
 
   // A cut link holds no frame, so there's none to deliver when it's restored either.
   claim every flight in @flights.items() { not @cut_links.has(flight.link) }
@@ -50,6 +52,14 @@ pub fn Relay.new(links: [Link], seed: Int) -> Relay {
   Relay { links, link_on, rng: random.new(seed) }
 }
 
+// Whether the next frame from this port gets onto a link. Loss is drawn in parts per million.
+spec fn Relay.would_carry(self, from: PortId) -> Bool {
+  link = @link_on.get(from) else return false
+  var rng = copy @rng
+  draw = rng.below(1_000_000)
+  not @cut_links.has(link) and draw >= @links[link].loss.units
+}
+
 // A frame is dropped if its port has no link, if the link is cut, or by the link's loss.
 pub fn Relay.send(edit self, from: PortId, take bytes: List<u8>, now: Duration) {
   claim @links == old @links and @cut_links == old @cut_links
@@ -58,6 +68,18 @@ pub fn Relay.send(edit self, from: PortId, take bytes: List<u8>, now: Duration) 
   claim every flight in @flights.items() {
     (flight.from == from and flight.bytes == old bytes and flight.sent == now)
       or any before in old @flights.items() { identical(before, flight) }
+  }
+
+  // One frame is added, unless it's dropped. The loss is the link's, from whichever end it's sent.
+  claim if (old self).would_carry(from) {
+    any flight in @flights.items() {
+      flight.from == from
+        and flight.bytes == old bytes
+        and flight.sent == now
+        and is_permutation(@flights.items(), old @flights.items() + [flight])
+    }
+  } else {
+    identical(@flights, old @flights)
   }
 
   index = @link_on.get(from) else return
@@ -78,6 +100,13 @@ pub fn Relay.cut(edit self, link: Size) {
     any before in old @flights.items() { identical(before, flight) }
   }
 
+  // No other link is cut, or loses a frame.
+  claim every other in @cut_links { other == link or (old @cut_links).has(other) }
+  claim is_permutation(
+    @flights.items(),
+    (old @flights.items()).filter(flight => flight.link != link),
+  )
+
   @cut_links.add(link)
   @flights.retain(flight => flight.link != link, is_earlier)
 }
@@ -91,7 +120,12 @@ pub fn Relay.restore(edit self, link: Size) {
   @cut_links.swap_remove(link)
 }
 
-pub fn Relay.next_arrival(self) -> Duration? { @flights.peek()?.arrives }
+pub fn Relay.next_arrival(self) -> Duration? {
+  claim (result is none) == @flights.is_empty()
+  claim every flight in @flights.items() { result is some(time) and time <= flight.arrives }
+
+  @flights.peek()?.arrives
+}
 
 // Returns the next frame that has arrived by now.
 pub fn Relay.deliver(edit self, now: Duration) -> Flight? {
@@ -106,6 +140,13 @@ pub fn Relay.deliver(edit self, now: Duration) -> Flight? {
 
   claim if result is some(flight) { not @cut_links.has(flight.link) }
   claim if result is some(flight) { follows_its_link(flight, @links) and flight.arrives <= now }
+
+  // Each frame is delivered once, and none that's due is held back.
+  claim match result {
+    some(flight) => is_permutation(@flights.items() + [flight], old @flights.items())
+    none => identical(@flights, old @flights)
+      and every flight in @flights.items() { flight.arrives > now }
+  }
 
   if (try @next_arrival()) > now { return none }
   @flights.pop(is_earlier)

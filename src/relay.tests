@@ -26,17 +26,20 @@ test "a frame that's on a link when it's cut is lost, even if the link is back i
   expect relay.drain(1s) == [(0, 4), (2, 2)]
 }
 
-fn survivors(loss: Percent, seed: Int) -> List<(Size, u8)> {
+fn survivors(sender: Size, loss: Percent, seed: Int = 1) -> List<(Size, u8)> {
   var relay = two_links(loss, seed)
-  for n in 0..10_000 { relay.send(port(0), [u8(n % 256)], 0s) }
+  for n in 0..10_000 { relay.send(port(sender), [u8(n % 256)], 0s) }
   relay.drain(1s)
 }
 
-test "a link loses its share of frames, and the seed says which" {
-  expect survivors(0, 1).size == 10_000 and survivors(100, 1).size == 0
-  expect 7_350 < survivors(25, 1).size < 7_650
-  expect survivors(25, 1) == survivors(25, 1) and survivors(25, 1) != survivors(25, 2)
+test "a link loses its share of frames in each direction, and the seed says which" {
+  end = each(0, 1)
+  expect survivors(end, 0).size == 10_000 and survivors(end, 100).size == 0
+  expect 7_350 < survivors(end, 25).size < 7_650
+  expect survivors(end, 25) == survivors(end, 25) and survivors(end, 25) != survivors(end, 25, 2)
 }
+
+test "one link's loss isn't another's" { expect survivors(each(2, 3), 100).size == 10_000 }
 
 type Sender = Int where 0 <= it <= 4
 type Wire = Int where 0 <= it <= 1
