@@ -8,7 +8,7 @@ import ./convergence { Monitor }
 import ./events { Entry, Event }
 import ./probes { Finished, Probe, Probes }
 import ./relay { Relay }
-import ./topology { PortId, Request, Topology }
+import ./topology { PortId, Request, Step, Topology }
 
 pub type Lab {
   topology: Topology,
@@ -28,6 +28,12 @@ pub type Lab {
   claim every method { @crashed.size >= old @crashed.size }
   claim every method { identical(@topology, old @topology) }
 
+  // The relay has the topology's links, and has cut just those that the script has so far.
+  claim @relay.has_links(@topology.links) and @steps_done <= @topology.script.size
+  claim every link: Size {
+    @relay.is_cut(link) == leaves_cut(@topology.script[..@steps_done], link)
+  }
+
   // No endpoint is overlooked, and each is judged by the peers that it's configured with.
   claim every bridge in @topology.bridges {
     every endpoint in bridge.endpoints() { @monitor.expects_peers_of(endpoint) }
@@ -39,6 +45,12 @@ pub type Lab {
       @monitor.has_crashed(endpoint.name)
     }
   }
+
+spec fn leaves_cut(steps: [Step], link: Size) -> Bool {
+  latest = steps.last() else return false
+  if latest.action == :cut(link) { return true }
+  latest.action != :restore(link) and leaves_cut(steps[..steps.size - 1], link)
+}
 
 // Whether every endpoint in the topology is on a running bridge, and has said that it sees exactly
 // its configured peers.
@@ -98,29 +110,66 @@ pub fn Lab.next_round(self) -> Duration? {
 // Returns the turns to hand out, by bridge. The script comes first, so a frame that would arrive
 // just as its link is cut doesn't.
 pub fn Lab.begin_round(edit self, now: Duration) -> Map<Size, Turn> {
+  // A bridge gets only the frames that the relay was carrying to it, each on the right port, and
+  // none from a link that the script has just cut.
+  claim every bridge, turn in result {
+    every frame in turn.frames { has_arrived(frame, bridge, old @relay, @relay, now) }
+  }
+
+  // No step or frame that's due is kept waiting.
+  claim if @topology.script.get(@steps_done) is some(step) { step.at > now }
+  claim every flight in @relay.in_flight() { flight.arrives > now }
+
   @now = now
   var turns = Map<Size, Turn>()
   idle = Turn { now_us: now.micros() }
   while @topology.script.get(@steps_done) is some(step) and step.at <= now {
+    invariant every _, turn in turns { turn.frames.is_empty() }
+    invariant every flight in @relay.in_flight() {
+      any before in old @relay.in_flight() { identical(before, flight) }
+    }
+
     @steps_done += 1
     match step.action {
-      :cut(link) => @cut(link)
-      :restore(link) => @restore(link)
+      :cut(link) => {
+        @relay.cut(link)
+        @report(:cut(@topology.link_name(link)))
+      }
+      :restore(link) => {
+        @relay.restore(link)
+        @report(:restored(@topology.link_name(link)))
+      }
       :probe(request) =>
         turns.get_or_insert(request.bridge, idle).orders.push(@begin_probe(request))
     }
   }
 
   while @relay.deliver(now) is some(flight) {
+    invariant every key, turn in turns {
+      every frame in turn.frames { has_arrived(frame, key, old @relay, @relay, now) }
+    }
+
+    invariant every each in @relay.in_flight() {
+      any before in old @relay.in_flight() { identical(before, each) }
+    }
+
     arrival = PortFrame { port: flight.to.port, bytes: flight.bytes }
     turns.get_or_insert(flight.to.bridge, idle).frames.push(arrival)
   }
 
   for bridge, wake in @wakes {
+    invariant every key, turn in turns {
+      every frame in turn.frames { has_arrived(frame, key, old @relay, @relay, now) }
+    }
+
     if wake is some(time) and time <= now and not turns.has(bridge) { turns[bridge] = idle }
   }
 
   for bridge in turns.keys().filter(bridge => @crashed.has(bridge)) {
+    invariant every key, turn in turns {
+      every frame in turn.frames { has_arrived(frame, key, old @relay, @relay, now) }
+    }
+
     turns.swap_remove(bridge)
     @abandon_probes(bridge)
   }
@@ -128,14 +177,20 @@ pub fn Lab.begin_round(edit self, now: Duration) -> Map<Size, Turn> {
   turns
 }
 
-fn Lab.cut(edit self, link: Size) {
-  @relay.cut(link)
-  @report(:cut(@topology.link_name(link)))
-}
-
-fn Lab.restore(edit self, link: Size) {
-  @relay.restore(link)
-  @report(:restored(@topology.link_name(link)))
+spec fn has_arrived(
+  frame: PortFrame,
+  bridge: Size,
+  before: Relay,
+  after: Relay,
+  now: Duration,
+) -> Bool {
+  any flight in before.in_flight() {
+    flight.to.bridge == bridge
+      and flight.to.port == frame.port
+      and flight.bytes == frame.bytes
+      and flight.arrives <= now
+      and after.is_open_to(flight)
+  }
 }
 
 fn Lab.begin_probe(edit self, request: Request) -> Order {
@@ -156,6 +211,16 @@ fn Lab.report_probes(edit self, take probes: List<Finished>) {
 }
 
 pub fn Lab.accept(edit self, bridge: Size, take answer: Answer) {
+  // The relay is given only what this bridge sent, as coming from the port that it named.
+  claim every flight in @relay.in_flight() {
+    (any before in old @relay.in_flight() { identical(before, flight) })
+      or any frame in (old answer).frames {
+        flight.from.bridge == bridge
+          and flight.from.port == frame.port
+          and flight.bytes == frame.bytes
+      }
+  }
+
   // Each notice is entered under its own endpoint, once and in order.
   claim every name: EndpointName {
     @monitor.news(name) == old @monitor.news(name) + notices_of((old answer).reports, name)

@@ -38,6 +38,15 @@ spec fn follows_its_link(flight: Flight, links: [Link]) -> Bool {
   (is_forward or is_backward) and flight.arrives == flight.sent + link.delay
 }
 
+pub spec fn Relay.in_flight(self) -> [Flight] { @flights.items() }
+
+pub spec fn Relay.is_cut(self, link: Size) -> Bool { @cut_links.has(link) }
+
+// Whether the frame's link is whole.
+pub spec fn Relay.is_open_to(self, flight: Flight) -> Bool { not @cut_links.has(flight.link) }
+
+pub spec fn Relay.has_links(self, links: [Link]) -> Bool { @links == links }
+
 fn is_earlier(a: Flight, b: Flight) -> Bool { (a.arrives, a.serial) < (b.arrives, b.serial) }
 
 pub fn Relay.new(links: [Link], seed: Int) -> Relay {
