@@ -15,6 +15,8 @@ pub type Frame {
   pub readonly level: Level,
   pub readonly bytes: List<u8>,
 }
+  // The level that a port judges it by is the one that's on the wire.
+  claim @bytes.size > level_offset and @level == Int(@bytes[level_offset] >> 5)
 
 pub Frame is Equal
 
@@ -52,6 +54,8 @@ table opcode(message: Message) -> u8 {
 }
 
 pub fn Frame.new(to: Address, from: Address, level: Level, message: Message) -> Frame {
+  claim result.to == to and result.from == from and result.level == level
+
   var fields = List<u8>()
   flags = put_fields(edit fields, message)
 
@@ -110,6 +114,9 @@ fn put_association(edit out: List<u8>, name: Association) {
 
 // Returns none unless the bytes begin as a CFM frame does.
 pub fn Frame.read(bytes: [u8]) -> Frame? {
+  claim (result is not none) == (bytes.size > level_offset and bytes.be16(12) == ether_type)
+  claim if result is some(frame) { frame.bytes == bytes }
+
   var input = cursor.new(bytes)
   {
     to = read_address(edit input)

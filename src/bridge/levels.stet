@@ -5,7 +5,7 @@
 import /share/cfm { Level }
 import /share/config { PortConfig, Side }
 import ./frames { Frame }
-import ./intermediate { Handling, Sides, process }
+import ./intermediate { Handling, Sides, is_due_onward, is_due_reply, process }
 
 // `taken` has the index of the endpoint where the frame ends.
 pub type Crossing = taken(Size) | handled(Handling)
@@ -17,8 +17,15 @@ pub fn cross(port: PortConfig, sides: Sides, frame: Frame, side: Side) -> Crossi
 
   // An intermediate point processes its own level, unless an endpoint is in the way, and no other.
   claim if port.intermediate_levels.has(frame.level) and not is_faced(port, frame.level, side) {
+    result is :handled(handling) and is_due_reply(handling.reply, port.address, sides, frame, side)
+  }
+
+  // What it passes on gets through, unless another of the port's points stops that level.
+  claim if port.intermediate_levels.has(frame.level)
+      and port.intermediate_levels.all(level => level <= frame.level)
+      and port.endpoints.all(each => each.level < frame.level) {
     result is :handled(handling)
-      and handling.reply == process(port.address, sides, frame, side).reply
+      and is_due_onward(handling.onward, port.address, sides, frame, side)
   }
 
   claim if result is :handled(handling) and not port.intermediate_levels.has(frame.level) {
@@ -30,6 +37,17 @@ pub fn cross(port: PortConfig, sides: Sides, frame: Frame, side: Side) -> Crossi
 
   // A domain's frames never leak past one of its endpoints, in either direction.
   claim if port.endpoints.any(each => each.level >= frame.level) { not gets_through(result) }
+
+  // The frame ends at the lowest endpoint that faces it and isn't below it, if there is one.
+  claim (result is :taken(_)) == is_faced(port, frame.level, side)
+  claim if result is :taken(index) {
+    port.endpoints.get(index) is some(chosen)
+      and chosen.faces == side
+      and chosen.level >= frame.level
+      and not port.endpoints.any(
+        each => each.faces == side and frame.level <= each.level < chosen.level
+      )
+  }
 
   if taker(port, frame.level, side) is some(index) { return :taken(index) }
 

@@ -1,4 +1,5 @@
 import /share/config { EndpointConfig, EndpointName }
+import ./frames { Trace, TraceReply, trace_group }
 
 fn port_with(intermediate_levels: [Level], endpoints: [(Level, Side)] = []) -> PortConfig {
   name = EndpointName { association: "acme", id: 1 }
@@ -50,4 +51,16 @@ test "nested endpoints each get their own level, even below an intermediate poin
   expect cross(port, Map(), frame_at(2), :wire) == :taken(0)
   expect cross(port, Map(), frame_at(3), :fabric) == :taken(2)
   expect cross(port, Map(), frame_at(5), :wire) == dropped
+}
+
+test "a trace of the point's level goes on with one hop less, unless a higher point stops it" {
+  request = Trace { id: 1, ttl: 9, origin: 300, target: 200 }
+  frame = Frame(trace_group(4), 300, 4, :trace(request))
+  onward = Frame(trace_group(4), 100, 4, :trace(Trace { ..request, ttl: 8 }))
+  reply = Frame(300, 100, 4, :trace_reply(TraceReply { id: 1, ttl: 8, is_target: false }))
+  side = each(Side.all)
+  sides: Sides = Map.of_pairs([(200, side.opposite())])
+  expect cross(port_with([4]), sides, frame, side) == :handled(Handling { onward, reply })
+  expect cross(port_with([4, 6]), sides, frame, side) == :handled(Handling { reply })
+  expect cross(port_with([4]), sides, frame, side.opposite()) == dropped
 }
