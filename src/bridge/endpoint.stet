@@ -77,10 +77,12 @@ pub fn Endpoint.new(config: EndpointConfig) -> Endpoint {
   Endpoint { config, peers: Map.of(config.peers, id => (id, Peer.awaited(deadline))) }
 }
 
+pub spec fn Endpoint.pending(self) -> [Notice] { @notices }
+
 // Returns what has happened since the last call.
 pub fn Endpoint.take_notices(edit self) -> List<Notice> {
-  claim @taken == old @taken + result and @notices.is_empty()
-  claim identical(@peers, old @peers) and identical(@intrusions, old @intrusions)
+  claim result == old @notices and @taken == old @taken + result and @notices.is_empty()
+  claim identical(self, Endpoint { ..old self, notices: @notices, taken: @taken })
 
   @taken = proof_only(@taken + @notices)
   replace(edit @notices, [])

@@ -85,23 +85,64 @@ fn Switch.run_timers(edit self, port: Size, index: Size) {
 }
 
 fn Switch.answer(edit self) -> Answer {
-  var reports = List<Report>(), wakes = List<Duration>()
-  for edit port in @ports {
-    for edit endpoint in port.endpoints {
-      for notice in endpoint.take_notices() {
-        reports.push(Report { endpoint: endpoint.config.name, notice })
-      }
+  // Every notice is passed on under its own endpoint's name, once and in order.
+  claim result.reports == (old @ports).flat_map(port => port.pending())
+  claim every port in @ports {
+    every each in port.endpoints { each.pending() == [] }
+  }
 
-      wakes.push(endpoint.next_wake())
+  // The bridge asks to be woken in time for all of its endpoints.
+  claim every port in @ports {
+    every each in port.endpoints {
+      result.wake_us is some(wake) and wake <= each.next_wake().micros()
     }
+  }
+
+  var reports = List<Report>()
+  for at, edit port in @ports {
+    invariant reports == (old @ports)[..at].flat_map(each => each.pending())
+
+    port.take_reports(edit reports)
   }
 
   Answer {
     frames: replace(edit @sent, []),
     reports,
     replies: replace(edit @replies, []),
-    wake_us: wakes.min()?.micros(),
+    wake_us: @next_wake()?.micros(),
   }
+}
+
+fn Port.take_reports(edit self, edit reports: List<Report>) {
+  claim reports == old reports + (old self).pending()
+  claim every each in @endpoints { each.pending() == [] }
+
+  for at, edit endpoint in @endpoints {
+    invariant reports == old reports + (old @endpoints)[..at].flat_map(each => reports_of(each))
+
+    name = endpoint.config.name
+    reports.append(endpoint.take_notices().map(notice => Report { endpoint: name, notice }))
+  }
+}
+
+spec fn Port.pending(self) -> [Report] { @endpoints.flat_map(each => reports_of(each)) }
+
+spec fn reports_of(endpoint: Endpoint) -> [Report] {
+  endpoint.pending().map(notice => Report { endpoint: endpoint.config.name, notice })
+}
+
+fn Switch.next_wake(self) -> Duration? {
+  claim every port in @ports {
+    every each in port.endpoints { result is some(wake) and wake <= each.next_wake() }
+  }
+
+  @ports.filter_map(port => port.next_wake()).min()
+}
+
+fn Port.next_wake(self) -> Duration? {
+  claim every each in @endpoints { result is some(wake) and wake <= each.next_wake() }
+
+  @endpoints.map(each => each.next_wake()).min()
 }
 
 // A frame comes to a port from one side.
@@ -118,6 +159,30 @@ fn Switch.enter(edit self, port: Size, side: Side, frame: Frame) {
 }
 
 fn Switch.receive(edit self, port: Size, index: Size, frame: Frame) {
+  spec is_ours = frame.to == (old @ports)[port].config.address
+    and frame.level == (old @ports)[port].endpoints[index].config.level
+
+  // A reply counts just if it's addressed to this port, at this endpoint's level.
+  claim if frame.message() is some(:loopback_reply(_) | :trace_reply(_)) and not is_ours {
+    identical(self, old self)
+  }
+
+  claim if frame.message() is some(:loopback_reply(probe)) and is_ours {
+    @replies == old @replies + [Reply { probe, from: frame.from, hop: 1, is_target: true }]
+  }
+
+  claim if frame.message() is some(:trace_reply(reply)) and is_ours {
+    @replies
+      == old @replies + [
+        Reply {
+          probe: reply.id,
+          from: frame.from,
+          hop: first_ttl - reply.ttl,
+          is_target: reply.is_target,
+        },
+      ]
+  }
+
   message = frame.message() else return
   address = @ports[port].config.address
   edit endpoint = @ports[port].endpoints[index]

@@ -1,5 +1,6 @@
 import /share/cfm { EndpointId, Level }
 import /share/config { EndpointConfig, EndpointName }
+import ./frames { Message, TraceReply }
 
 fn acme(id: EndpointId) -> EndpointName { EndpointName { association: "acme", id } }
 
@@ -86,6 +87,24 @@ test "an endpoint answers a loopback of its own level and address, on the side t
   expect exits_of(switch.give(2, Frame(100, 7, 2, :loopback(1)))) == []
   expect exits_of(switch.give(2, Frame(99, 7, 3, :loopback(1)))) == [1]
   expect exits_of(switch.give(0, Frame(100, 8, 3, :loopback(1)))) == []
+}
+
+test "a reply counts only at the port and the level that it's addressed to" {
+  var switch = three_ports(ports => {
+    ports[0].endpoints = [EndpointConfig { name: acme(1), level: 3, faces: :wire }]
+  })
+
+  (message, reply) = each(
+    (Message.loopback_reply(9), Reply { probe: 9, from: 7 }),
+    (
+      Message.trace_reply(TraceReply { id: 9, ttl: 253, is_target: false }),
+      Reply { probe: 9, from: 7, hop: 2, is_target: false },
+    ),
+  )
+
+  expect switch.give(0, Frame(100, 7, 3, message)).replies == [reply]
+  expect switch.give(0, Frame(each(99, 101), 7, 3, message)).replies == []
+  expect switch.give(0, Frame(100, 7, 2, message)).replies == []
 }
 
 test "a frame or an order for something that isn't there is refused" {
