@@ -12,6 +12,9 @@ import /share/protocol { Answer, Micros, Turn }
 // Only a bridge that writes without end comes near this.
 const max_answer_bytes = 1 << 30
 
+// An exit takes more than one poll to show, even if it was long ago.
+const exit_notice_time = 100ms
+
 pub type Outcome = answered(Answer) | crashed(reason: Text)
 
 type State = idle | working(since: Micros) | gone
@@ -65,7 +68,7 @@ pub fn Bridges.exchange(edit self, turns: Map<Size, Turn>) -> List<(Size, Outcom
     @send(key, json.encode(turn))
   }
 
-  @wait_until(all => all.working_count == 0)
+  @wait_until(@patience, all => all.working_count == 0)
   for key, _ in turns {
     if @bridges[key].state is :working(_) { @give_up_on(key, "it hung for {@patience}") }
   }
@@ -73,12 +76,16 @@ pub fn Bridges.exchange(edit self, turns: Map<Size, Turn>) -> List<(Size, Outcom
   @take_outcomes()
 }
 
+// Finds the bridges that exited while the lab slept, for `close` to return. Once it has asked them
+// to exit, it couldn't tell that a clean exit came early.
+pub fn Bridges.notice_exits(edit self) { @wait_until(exit_notice_time, _ => false) }
+
 // Asks the bridges to exit, by closing their input, and returns the crashes of those that don't do
 // so cleanly.
 pub fn Bridges.close(edit self) -> List<(Size, Outcome)> {
   @is_closing = true
   for key in 0..@bridges.size { @children.close(key) }
-  @wait_until(all => all.children.is_empty())
+  @wait_until(@patience, all => all.children.is_empty())
   for key in 0..@bridges.size {
     if @children.has(key) { @give_up_on(key, "it hung for {@patience}") }
   }
@@ -92,12 +99,12 @@ fn Bridges.take_outcomes(edit self) -> List<(Size, Outcome)> {
   replace(edit @outcomes, [])
 }
 
-// Waits until `is_done`, or until patience runs out. The time is counted in slices, and not against
+// Waits until `is_done`, or for `limit` at most. The time is counted in slices, and not against
 // a deadline, so that suspending the lab with Ctrl-Z doesn't make a bridge seem to have hung.
-fn Bridges.wait_until(edit self, is_done: fn(Bridges) -> Bool) {
-  slice = max(@patience / 10, 1ms)
+fn Bridges.wait_until(edit self, limit: Duration, is_done: fn(Bridges) -> Bool) {
+  slice = max(limit / 10, 1ms)
   var waited = 0s
-  while waited < @patience and not is_done(self) {
+  while waited < limit and not is_done(self) {
     before = Clock.monotonic()
     tasks.limit_waits(slice, () => @children.wait())
     waited += min(Clock.monotonic() - before, slice)

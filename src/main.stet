@@ -56,7 +56,11 @@ fn run(topology: Topology, program: Str, options: Options) -> Bool {
     record(edit lab, bridges.exchange(turns))
   }
 
-  if options.real_time { sleep_until(started + topology.end) }
+  if options.real_time {
+    sleep_until(started + topology.end)
+    bridges.notice_exits()
+  }
+
   lab.end_run()
   record(edit lab, bridges.close())
   Console.print(lab.verdict())

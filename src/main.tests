@@ -132,6 +132,18 @@ test "a bridge that fails or hangs as it's closed has crashed too" {
   expect_crash(Script { code: 7, steps: steps + [:read_to_end, :sleep(linger)] }, reason)
 }
 
+test "a bridge that exits after its last turn, but before it's asked to, has crashed" {
+  with_lab(() => {
+    write_file("one", "bridge z\nrun 4s")
+    Exec.register("/b", Script { steps: [:read_until("now_us"), :stdout("\{}\n"), :sleep(1s)] })
+    result = run_command("one --bridge /b --real-time")
+    expect result.stdout.ends_with(
+      "bridge z crashed: it exited with code 0\nrun incomplete: z crashed\n"
+    )
+    expect result.exit_code == 1
+  })
+}
+
 test "the time for which the lab is suspended isn't held against a bridge" {
   with_lab(() => {
     write_file("one", "bridge z\nrun 1s")

@@ -52,6 +52,13 @@ chmod +x stuck
 exits_with 1 "$PROGRAM" chain --bridge ./stuck --patience 200ms
 has out 'bridge z crashed: it hung for 200ms'
 
+# This one exits cleanly after its only turn, long before the run's end.
+printf '#!/bin/sh\nread -r config\nread -r turn\necho "{}"\nsleep 0.1\n' > early
+chmod +x early
+printf 'bridge a\nrun 2s\n' > single
+exits_with 1 "$PROGRAM" single --bridge ./early --real-time
+has out 'bridge a crashed: it exited with code 0'
+
 exits_with 1 "$PROGRAM" chain --bridge ./absent
 has out "bridge a crashed: its program didn't start"
 has out 'run incomplete: a, m, z crashed'
