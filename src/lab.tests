@@ -1,27 +1,10 @@
 // These run whole networks, with the real bridge's logic in place of its process.
-import ./bridge/switch { Switch }
+import ./networks { run_in_process }
 import ./topology_file
 
 // Returns the report, without its indentation. `doomed` is a bridge that crashes, and when.
 fn report_of(file: Str, doomed: (Size, Duration)? = none) -> Text {
-  topology = topology_file.parse(file)
-  var lab = Lab(topology), switches = topology.bridges.map(Switch.new)
-  while lab.next_round() is some(now) {
-    turns = lab.begin_round(now)
-    for bridge in turns.keys().sorted() {
-      if doomed is some((victim, at)) and victim == bridge and at <= now {
-        lab.lose_bridge(bridge, "bad luck")
-      } else {
-        lab.accept(bridge, switches[bridge].take_turn(turns[bridge]))
-      }
-    }
-
-    lab.end_round()
-  }
-
-  lab.end_run()
-  lines = lab.take_entries().flat_map(entry => entry.lines()).map(line => copy line.trim())
-  (lines + [lab.verdict()]).join("\n")
+  run_in_process(file, doomed).lines().map(line => copy line.trim()).join("\n")
 }
 
 // a -- m -- z, with `a`, `middle` and `z` on a.1, m.1 and z.1.
