@@ -72,9 +72,14 @@ pub fn generate(edit rng: Rng, losses: [Int], end: Int) -> Network {
     ports += [Port { bridge: a }, Port { bridge: b }]
   }
 
-  for id in 1..=2 + rng.below(6) {
-    at = rng.below(ports.size)
-    add_point(edit rng, edit ports[at], id)
+  // Most bridges have an endpoint that faces the network, and a few more points go anywhere.
+  for bridge in 0..size {
+    add_point(edit rng, edit ports[bridge], bridge + 1, is_up: true)
+  }
+
+  for id in 11..=11 + rng.below(4) {
+    (at, is_up) = (rng.below(ports.size), rng.below(2) == 0)
+    add_point(edit rng, edit ports[at], id, is_up)
   }
 
   Network { ports, wires, end }
@@ -82,7 +87,7 @@ pub fn generate(edit rng: Rng, losses: [Int], end: Int) -> Network {
 
 // They mostly take turns to cut and restore, and some follow too soon for a frame to cross.
 fn generate_changes(edit rng: Rng, end: Int) -> List<Change> {
-  var changes = List<Change>(), at = rng.below(2 * end / 1_000) * 1_000, cuts = true
+  var changes = List<Change>(), at = rng.below(end / 1_000) * 1_000, cuts = true
   while at <= end {
     changes.push(Change { at, cuts })
     longest_ms = if rng.below(3) == 0 { 3 } else { 60 }
@@ -94,15 +99,14 @@ fn generate_changes(edit rng: Rng, end: Int) -> List<Change> {
 }
 
 // Most points agree on level, association and interval, so that endpoints can be peers.
-fn add_point(edit rng: Rng, edit port: Port, id: Int) {
-  level = [2, 3, 3, 3, 3, 4][rng.below(6)]
-  is_up = rng.below(3) > 0
+fn add_point(edit rng: Rng, edit port: Port, id: Int, is_up: Bool) {
+  level = [2, 3, 3, 3, 3, 3, 3, 4][rng.below(8)]
   rivals = port.meps.filter(mep => mep.level == level)
   if port.mips.has(level) or rivals.any(mep => mep.is_up == is_up) { return }
   if rivals.is_empty() and rng.below(4) == 0 { return port.mips.push(level) }
 
-  association = if rng.below(10) == 0 { "ops" } else { "acme" }
-  period = if rng.below(10) == 0 { 3_333 } else { 10_000 }
+  association = if rng.below(15) == 0 { "ops" } else { "acme" }
+  period = if rng.below(15) == 0 { 3_333 } else { 10_000 }
   port.meps.push(Mep { association, id, level, is_up, period })
 }
 
