@@ -101,6 +101,15 @@ fn outlook(mep: Mep, heard: [Hearing], now: Int) -> Outlook {
   Outlook { sees_every_peer: missing.is_empty(), has_stranger, faults }
 }
 
+// A peer that's lost at this very instant counts, since frames come before timers.
+fn has_lately_heard(mep: Mep, peer: Int, heard: [Hearing], now: Int) -> Bool {
+  heard.any(
+    each => each.listener == mep.id
+      and each.sender.id == peer
+      and each.at <= now <= each.at + lifetime(mep)
+  )
+}
+
 // An endpoint's peers are most of those of its association and level that it ever hears.
 fn generate_with_peers(seed: Int) -> Network {
   var rng = random.new(seed)
@@ -172,6 +181,12 @@ fn check_report(seed: Int) -> Text {
     }
 
     expect belief.is_converged == holdouts.is_empty()
+  }
+
+  for entry in run.entries {
+    :sees_every_peer(name) = entry.event else continue
+    mep = meps.first_where(each => each.id == name.id) else panic("it's one of the network's")
+    expect mep.peers.all(peer => has_lately_heard(mep, peer, heard, entry.at.micros()))
   }
 
   names = holdouts.map(mep => "{mep.association}/{mep.id}").join(", ")

@@ -88,6 +88,7 @@ pub fn Lab.new(topology: Topology) -> Lab {
 
 fn Lab.report(edit self, take event: Event) {
   proved require if event is :converged { @monitor.is_converged() and @all_see_their_peers() }
+  proved require if event is :sees_every_peer(name) { @monitor.sees_every_peer(name) }
 
   @entries.push(Entry { at: @now, event })
 }
@@ -97,6 +98,13 @@ pub fn Lab.take_entries(edit self) -> List<Entry> { replace(edit @entries, []) }
 
 // The time of the next round, or none if the run is over.
 pub fn Lab.next_round(self) -> Duration? {
+  // The clock jumps over nothing that's due within the run.
+  claim if result is some(time) { time <= @topology.end }
+  claim every wake in @wakes { is_in_time(result, wake, @topology.end) }
+  claim is_in_time(result, @topology.script.get(@steps_done)?.at, @topology.end)
+  claim is_in_time(result, @relay.next_arrival(), @topology.end)
+  claim is_in_time(result, @probes.next_deadline(), @topology.end)
+
   times = [
     @topology.script.get(@steps_done)?.at,
     @relay.next_arrival(),
@@ -105,6 +113,14 @@ pub fn Lab.next_round(self) -> Duration? {
   ]
   soonest = try times.filter_map(time => time).min()
   if soonest <= @topology.end { soonest } else { none }
+}
+
+spec fn is_in_time(round: Duration?, due: Duration?, end: Duration) -> Bool {
+  if due is some(deadline) and deadline <= end {
+    round is some(time) and time <= deadline
+  } else {
+    true
+  }
 }
 
 // Returns the turns to hand out, by bridge. The script comes first, so a frame that would arrive

@@ -196,6 +196,50 @@ test "a probe from a bridge that crashes, or has crashed, is abandoned" {
     """
 }
 
+// Its endpoints send their first checks at 0s, and no more for ten minutes.
+const quiet = """
+  bridge a\nport 1\nmep low/1 level 2 down interval 10m\nmep high/1 level 5 down interval 10m
+  bridge z\nport 1\nmep low/2 level 2 down interval 10m\nport 2\nmep high/2 level 5 up interval 10m
+  port 3
+  link a.1 z.1
+  """
+
+fn probe_lines(script: Str, doomed: (Size, Duration)? = none) -> List<Text> {
+  report_of("{quiet}\n{script}", doomed)
+    .lines()
+    .filter(line => line.contains(" to "))
+    .map(line => copy line)
+}
+
+test "a probe leaves its own endpoint's bridge, at its level and by the side that it faces" {
+  kind = each("loopback", "trace")
+  (from, to) = each(("low/1", "z.1"), ("high/1", "z.2"), ("low/2", "a.1"), ("high/2", "a.1"))
+  expect probe_lines("at 1s {kind} {from} to {to}\nrun 2s")
+    == ["1.002000  {kind} from {from} to {to}: reached in 2ms"]
+}
+
+test "each probe waits its own 5s, or until the run ends, though nothing else happens then" {
+  script = """
+    at 1s loopback high/1 to z.3
+    at 2s loopback low/1 to z.3
+    at 4s loopback high/2 to z.3
+    run 8s
+    """
+  expect probe_lines(script) == [
+    "6.000000  loopback from high/1 to z.3: not reached in 5s",
+    "7.000000  loopback from low/1 to z.3: not reached in 5s",
+    "8.000000  loopback from high/2 to z.3: not reached before the run ended",
+  ]
+}
+
+test "a crash abandons only its own bridge's probes" {
+  script = "at 1s loopback high/1 to z.3\nat 2s loopback high/2 to z.3\nrun 8s"
+  expect probe_lines(script, doomed: (1, 2s)) == [
+    "2.000000  loopback from high/2 to z.3: abandoned, as its bridge crashed",
+    "6.000000  loopback from high/1 to z.3: not reached in 5s",
+  ]
+}
+
 // A line of bridges is a row of ports. Each bridge has two, and a link joins its second to the next
 // bridge's first.
 type FewLevels = Int where 2 <= it <= 4
