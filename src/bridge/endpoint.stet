@@ -191,6 +191,11 @@ pub fn Endpoint.due_check(edit self, now: Duration) -> Continuity? {
   claim (result is none) == (now < old @next_check)
   claim @next_check == if result is none { old @next_check } else { now + @config.interval.period }
 
+  // It reports a defect just if it has a fault of its own.
+  claim if result is some(check) {
+    check.has_defect == ((any _, peer in @peers { peer is :lost }) or @intrusions.size > 0)
+  }
+
   if now < @next_check { return none }
   @next_check = now + @config.interval.period
   @sequence = @sequence +% 1  // The standard's counter wraps.

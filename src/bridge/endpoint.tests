@@ -1,4 +1,4 @@
-import /share/cfm { Association }
+import /share/cfm { Association, Interval }
 
 fn acme_1() -> Endpoint {
   name = EndpointName { association: "acme", id: 1 }
@@ -97,4 +97,18 @@ test "each stranger's fault clears at its own deadline, and the endpoint wakes f
   expect endpoint.next_wake() == 350ms
   expect endpoint.after_waiting(350ms) == [:cleared(:unexpected(9))]
   expect endpoint.next_wake() == 1s
+}
+
+test "checks are numbered, and one lost peer of two is a defect" {
+  var endpoint = Endpoint(EndpointConfig { ..acme_1().config, peers: [2, 3] })
+  expect endpoint.due_check(0s) == Continuity { ..good, sender: 1 }
+  endpoint.hear(good, 4, 3s)
+  endpoint.expire(4s)
+  expect endpoint.due_check(4s) == Continuity { ..good, sender: 1, sequence: 2, has_defect: true }
+}
+
+test "the intervals have the standard's codes and lengths" {
+  expect Interval.all.map(each => Int(each.code)) == [1, 2, 3, 4, 5, 6, 7]
+  expect Interval.all.map(each => each.period) == [3333us, 10ms, 100ms, 1s, 10s, 1m, 10m]
+  expect Interval.all.map(each => each.word) == ["3.3ms", "10ms", "100ms", "1s", "10s", "1m", "10m"]
 }

@@ -1,6 +1,6 @@
 import /share/cfm { EndpointId, Level }
 import /share/config { EndpointConfig, EndpointName }
-import ./frames { Message, TraceReply }
+import ./frames { Continuity, Message, TraceReply }
 
 fn acme(id: EndpointId) -> EndpointName { EndpointName { association: "acme", id } }
 
@@ -27,6 +27,17 @@ test "a frame is flooded until its address is learned" {
   expect exits_of(switch.give(2, stray(to: 1, from: 2))) == [0]
   expect exits_of(switch.give(0, stray(to: 2, from: 1))) == [2]
   expect exits_of(switch.give(2, stray(to: 2, from: 3))) == []
+}
+
+test "an address that moves is learned again, by the fabric and by an intermediate point" {
+  var switch = three_ports(ports => ports[0].intermediate_levels = [5])
+  _ = switch.give(0, stray(to: 9, from: 1))
+  _ = switch.give(1, stray(to: 9, from: 1))
+  expect exits_of(switch.give(2, stray(to: 1, from: 2))) == [1]
+
+  // The point answers the trace on port 0, and passes it on.
+  request = Trace { id: 7, ttl: 9, origin: 3, target: 1 }
+  expect exits_of(switch.give(0, Frame(trace_group(5), 3, 5, :trace(request)))) == [0, 1, 2]
 }
 
 test "nothing is forwarded to or from a blocked port" {
@@ -74,6 +85,24 @@ test "two up endpoints of one bridge find each other" {
     Report { endpoint: acme(1), notice: :found(2) },
     Report { endpoint: acme(2), notice: :found(1) },
   ]
+}
+
+test "a check that arrives just at its deadline is in time" {
+  var switch = three_ports(ports => {
+    ports[0].endpoints = [EndpointConfig { name: acme(1), level: 3, faces: :wire, peers: [2] }]
+  })
+
+  check = Continuity {
+    association: "acme",
+    sender: 2,
+    interval: :every_second,
+    sequence: 1,
+    has_defect: false,
+  }
+
+  bytes = Frame(continuity_group(3), 7, 3, :continuity(check)).bytes
+  turn = Turn { now_us: 3_500_000, frames: [PortFrame { port: 0, bytes }] }
+  expect switch.take_turn(turn).reports == [Report { endpoint: acme(1), notice: :found(2) }]
 }
 
 test "an endpoint answers a loopback of its own level and address, on the side that it faces" {
