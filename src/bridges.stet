@@ -149,6 +149,14 @@ table Breach     | words: Str {
 }
 
 fn Bridge.read_answer(self) -> Answer {
+  // A bridge can speak only for its own ports and endpoints, and can't hold up the clock.
+  claim if succeeds {
+    @state is :working(now)
+      and (every frame in result.frames { frame.port < @port_count })
+      and (every report in result.reports { @endpoints.has(report.endpoint) })
+      and not (result.wake_us is some(wake) and wake <= now)
+  }
+
   :working(now) = @state else fail Breach.out_of_turn
   answer = json.decode<Answer>(@lines.line())
   if answer.frames.any(frame => frame.port >= @port_count) { fail Breach.unknown_port }

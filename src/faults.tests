@@ -229,6 +229,9 @@ fn check_kills(case: Case) {
 
   expect result.exit_code == 1 and result.stdout.count(" crashed: ") == killed.size
   expect result.stdout.contains("\nrun incomplete: ") and not result.stdout.contains("run complete")
+  last_line = result.stdout.lines().last() else ""
+  named = last_line.trim_prefix("run incomplete: ").trim_suffix(" crashed").split_text(", ").list()
+  expect named.sorted().join(" ") == killed.sorted().join(" ")
   for name in killed {
     expect result.stdout.contains("  bridge {name} crashed: it was killed by signal 9\n")
   }

@@ -25,7 +25,7 @@ pub type Lab {
   entries: List<Entry> = [],
 }
   // Nothing makes an incomplete run complete again.
-  claim every method { @crashed.size >= old @crashed.size }
+  claim every method { (old @crashed).is_prefix_of(@crashed) }
   claim every method { identical(@topology, old @topology) }
 
   // The relay has the topology's links, and has cut just those that the script has so far.
@@ -316,6 +316,8 @@ pub fn Lab.end_run(edit self) {
 }
 
 pub fn Lab.is_complete(self) -> Bool { @crashed.is_empty() }
+
+pub spec fn Lab.has_lost(self, bridge: Size) -> Bool { @crashed.has(bridge) }
 
 // The report's last line.
 pub fn Lab.verdict(self) -> Text {

@@ -70,6 +70,11 @@ fn run(topology: Topology, program: Str, options: Options) -> Bool {
 fn sleep_until(time: MonotonicTime) { _ = tasks.sleep(max(time - Clock.monotonic(), 0s)) }
 
 fn record(edit lab: Lab, take outcomes: List<(Size, Outcome)>) {
+  // No crash is passed over.
+  claim every each in old outcomes {
+    if each.1 is :crashed(_) { lab.has_lost(each.0) }
+  }
+
   for (bridge, outcome) in take outcomes {
     match take outcome {
       :answered(answer) => lab.accept(bridge, answer)

@@ -54,6 +54,16 @@ test "--real-time prints each line when it happens, and the same lines" {
   })
 }
 
+test "the same file loses the same frames, and another seed loses others" {
+  with_lab(() => {
+    lossy = pair.replace("delay 2ms", "loss 70%").replace("run 4s", "run 30s")
+    write_file("first", lossy)
+    write_file("second", "{lossy}\nseed 2")
+    report = run_command("first").stdout
+    expect run_command("first").stdout == report and run_command("second").stdout != report
+  })
+}
+
 test "a bad file or option is refused before any bridge starts" {
   with_lab(() => {
     write_file("bad", "bridge a\nbridge a\n")
@@ -106,6 +116,13 @@ test "a bridge that exits early, hangs or can't start has crashed" {
   )
 
   expect_crash(script, reason)
+}
+
+test "every bridge that crashes is named in the last line" {
+  with_lab(() => {
+    Exec.register("/b", Script { code: 3 })
+    expect run_command("pair --bridge /b").stdout.ends_with("\nrun incomplete: a, z crashed\n")
+  })
 }
 
 test "a bridge that breaks the protocol is stopped, and has crashed" {
