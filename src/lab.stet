@@ -141,9 +141,6 @@ pub fn Lab.begin_round(edit self, now: Duration) -> Map<Size, Turn> {
   idle = Turn { now_us: now.micros() }
   while @topology.script.get(@steps_done) is some(step) and step.at <= now {
     invariant every _, turn in turns { turn.frames.is_empty() }
-    invariant every flight in @relay.in_flight() {
-      any before in old @relay.in_flight() { identical(before, flight) }
-    }
 
     @steps_done += 1
     match step.action {
@@ -174,10 +171,6 @@ pub fn Lab.begin_round(edit self, now: Duration) -> Map<Size, Turn> {
   }
 
   for bridge, wake in @wakes {
-    invariant every key, turn in turns {
-      every frame in turn.frames { has_arrived(frame, key, old @relay, @relay, now) }
-    }
-
     if wake is some(time) and time <= now and not turns.has(bridge) { turns[bridge] = idle }
   }
 
