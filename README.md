@@ -64,21 +64,42 @@ free, and `#` begins a comment.
 
 ## What's proved, and what's tested
 
-Proved:
-- **The relay** keeps no frame on a cut link, and delivers none from one. What it delivers is what
-  was sent, to the other end of the sender's link, and no sooner than the link's delay. That frames
-  do arrive, on time and at the right process, is only tested.
+Proved, for the topology as it was read:
+- **The relay** keeps no frame on a cut link, and delivers none from one. The links that are cut are
+  just those that the script has cut. A frame is dropped only for a cut, for a port with no link, or
+  by a draw against the link's loss, from whichever end it's sent. The relay gives up each of the
+  others once, unchanged, when the link's delay is over, and a bridge's turn holds only frames that
+  came to that port from the other end of its link. That the lab passes every frame into and out of
+  the relay at the right time, and that the draws lose the right share, is only tested.
 - **A port** forwards a frame unchanged if its level is above all of the port's points. It lets none
   past an intermediate point of a higher level, or past an endpoint of the same or a higher one. An
-  intermediate point answers only its own level. What it answers, and how a bridge takes frames from
-  port to port, is only tested.
-- **Convergence** is reported only when the lab's record has every endpoint seeing exactly its
-  peers, with no strangers, on a bridge that hasn't crashed. News of a lost peer or of a stranger
-  always spoils it. That the bridges' news is right, and the rest of keeping that record, is only
-  tested.
-- **A crash,** once it's noticed, is entered in the report under the bridge's name, and the last
-  line then says that the run is incomplete. Noticing it, and printing the report, is only tested.
+  intermediate point answers only its own level: a loopback to itself, and a trace to itself or to
+  an address beyond it. Unless another point is in the way, it passes on such a trace with one hop
+  less, and anything else that isn't a trace or for itself unchanged. An endpoint counts a reply
+  only if it has its address and level. How messages are laid out in bytes, and how a bridge learns
+  addresses and takes frames from port to port, is only tested.
+- **An endpoint** sees a peer only after a check that agrees with its configuration, and takes any
+  other sender for a stranger. It forgets each 3.5 intervals after that sender's last check. Its
+  notices say just which peers it sees and which faults it has, and its bridge passes them all on,
+  and asks for a turn by the next deadline. That the bridge gives each endpoint its checks and runs
+  its timers, and that the lab gives the bridge that turn, is only tested.
+- **Convergence** is reported only when every endpoint in the topology is on a bridge that hasn't
+  crashed, and its notices say that it sees exactly its configured peers, with no strangers. "Sees
+  every expected peer" is reported only when its notices say so. Carrying the notices from one
+  process to the other is only tested.
+- **A crash,** once it's noticed, is entered in the report under the bridge's name. None of that
+  bridge's endpoints counts as seeing its peers after that, and the last line says that the run is
+  incomplete. Noticing it, naming it in the last line, and printing the report, is only tested.
 
-The rest is tested: the file format, frame layout, faults, loopbacks, traces, loss and logging, and
-that a file always gives the same report. Simulations reorder and kill the processes, and check at
-each step that no frame has crossed a cut link. Each answer from a bridge is checked as the lab runs.
+Checked as the lab runs: each answer from a bridge has to be in turn, to name only that bridge's
+ports and endpoints, and to ask for a turn in the future. Otherwise the lab takes the word of a
+`--bridge` program, for its notices and for its replies to probes.
+
+The rest is tested: the file format, loopbacks and traces from end to end, logging, and that a file
+always gives the same report.
+- On generated networks with branches, rings and cuts, the report has to agree at every instant with
+  a slow model, on convergence and on all faults but remote defects. The model's links lose all of
+  their frames or none.
+- Simulations reorder and kill the processes of a line, a mesh and generated networks, the last two
+  with lossy links. At each step they check that no frame has crossed a cut link, come to the wrong
+  port or come twice.
