@@ -161,6 +161,20 @@ test "a bridge that exits after its last turn, but before it's asked to, has cra
   })
 }
 
+test "a bridge that exits cleanly after its only turn has crashed, however fast the run is" {
+  with_lab(() => {
+    write_file("one", "bridge z\nrun 4s")
+
+    // It never reads again, but a process takes a moment to exit.
+    Exec.register("/b", Script { steps: [:read_until("now_us"), :stdout("\{}\n"), :sleep(50ms)] })
+    result = run_command("one --bridge /b")
+    expect result.stdout.ends_with(
+      "bridge z crashed: it exited with code 0\nrun incomplete: z crashed\n"
+    )
+    expect result.exit_code == 1
+  })
+}
+
 test "the time for which the lab is suspended isn't held against a bridge" {
   with_lab(() => {
     write_file("one", "bridge z\nrun 1s")

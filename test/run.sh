@@ -56,8 +56,10 @@ has out 'bridge z crashed: it hung for 200ms'
 printf '#!/bin/sh\nread -r config\nread -r turn\necho "{}"\nsleep 0.1\n' > early
 chmod +x early
 printf 'bridge a\nrun 2s\n' > single
-exits_with 1 "$PROGRAM" single --bridge ./early --real-time
-has out 'bridge a crashed: it exited with code 0'
+for pace in '' --real-time; do
+  exits_with 1 "$PROGRAM" single --bridge ./early $pace
+  has out 'bridge a crashed: it exited with code 0'
+done
 
 exits_with 1 "$PROGRAM" chain --bridge ./absent
 has out "bridge a crashed: its program didn't start"
