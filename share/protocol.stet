@@ -1,7 +1,8 @@
 // What the lab and a bridge say to each other, as one line of JSON for each message.
 //
 // The lab first sends a BridgeConfig. Then it sends Turns, and the bridge gives an Answer to each.
-// The lab owns the clock, so a run doesn't depend on how fast the bridges are.
+// The lab owns the clock, so a run doesn't depend on how fast the bridges are. Every bridge has a
+// turn at the run's start and at its end. After that the lab closes its input, and it has to exit.
 import json { Json }
 import ./cfm { Address, ProbeId }
 import ./config { EndpointName }

@@ -12,9 +12,6 @@ import /share/protocol { Answer, Micros, Turn }
 // Only a bridge that writes without end comes near this.
 const max_answer_bytes = 1 << 30
 
-// An exit takes more than one poll to show, even if it was long ago.
-const exit_notice_time = 100ms
-
 pub type Outcome = answered(Answer) | crashed(reason: Text)
 
 type State = idle | working(since: Micros) | gone
@@ -75,10 +72,6 @@ pub fn Bridges.exchange(edit self, turns: Map<Size, Turn>) -> List<(Size, Outcom
 
   @take_outcomes()
 }
-
-// Finds the bridges that exited while the lab slept, for `close` to return. Once it has asked them
-// to exit, it couldn't tell that a clean exit came early.
-pub fn Bridges.notice_exits(edit self) { @wait_until(exit_notice_time, _ => false) }
 
 // Asks the bridges to exit, by closing their input, and returns the crashes of those that don't do
 // so cleanly.

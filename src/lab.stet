@@ -16,7 +16,7 @@ pub type Lab {
   monitor: Monitor,
   probes: Probes = Probes(),
   port_names: Map<Address, Text>,
-  wakes: List<Duration?>,             // When each bridge wants its next turn.
+  wakes: List<Duration?>,             // When each bridge's next turn is due.
   awaiting_peers: Set<EndpointName>,  // The endpoints that haven't yet seen every peer.
   now: Duration = 0s,
   steps_done: Size = 0,
@@ -235,8 +235,12 @@ pub fn Lab.accept(edit self, bridge: Size, take answer: Answer) {
     @monitor.news(name) == old @monitor.news(name) + notices_of((old answer).reports, name)
   }
 
+  // Every bridge has a turn at the run's end, which is how one that has quit is found out.
+  claim if @now < @topology.end { @wakes[bridge] is some(wake) and wake <= @topology.end }
+
   Answer { frames, reports, replies, wake_us } = take answer
-  @wakes[bridge] = wake_us.map(micros => micros * 1us)
+  asked = wake_us.map(micros => micros * 1us) else @topology.end
+  @wakes[bridge] = if @now < @topology.end { min(asked, @topology.end) } else { none }
   for frame in take frames {
     @relay.send(PortId { bridge, port: frame.port }, frame.bytes, @now)
   }

@@ -56,11 +56,7 @@ fn run(topology: Topology, program: Str, options: Options) -> Bool {
     record(edit lab, bridges.exchange(turns))
   }
 
-  if options.real_time {
-    sleep_until(started + topology.end)
-    bridges.notice_exits()
-  }
-
+  if options.real_time { sleep_until(started + topology.end) }
   lab.end_run()
   record(edit lab, bridges.close())
   Console.print(lab.verdict())

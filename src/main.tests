@@ -142,10 +142,10 @@ test "a bridge that breaks the protocol is stopped, and has crashed" {
 
 test "a bridge that fails or hangs as it's closed has crashed too" {
   var steps: List<exec.ScriptStep> = []
-  for _ in 0..5 { steps += [:read_until("now_us"), :stdout("\{}\n")] }
+  for _ in 0..6 { steps += [:read_until("now_us"), :stdout("\{}\n")] }
   (linger, reason) = each((0s, "it exited with code 7"), (1h, "it hung for 10s"))
 
-  // It gets a turn at the start, and one for each of the four checks that reach it.
+  // It gets a turn at the start and at the end, and one for each of the four checks that reach it.
   expect_crash(Script { code: 7, steps: steps + [:read_to_end, :sleep(linger)] }, reason)
 }
 
@@ -177,7 +177,7 @@ test "a bridge that exits cleanly after its only turn has crashed, however fast 
 
 test "the time for which the lab is suspended isn't held against a bridge" {
   with_lab(() => {
-    write_file("one", "bridge z\nrun 1s")
+    write_file("one", "bridge z\nrun 0s")
     steps: List<exec.ScriptStep> = [
       :read_until("now_us"),
       :sleep(62s),
