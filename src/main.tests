@@ -175,6 +175,21 @@ test "a bridge that exits cleanly after its only turn has crashed, however fast 
   })
 }
 
+test "--real-time reports a crash when it happens, though no round is due for minutes" {
+  with_lab(() => {
+    write_file("one", "bridge z\nport 1\nmep acme/1 level 5 down\nrun 10m")
+    steps: List<exec.ScriptStep> = [:read_until("now_us"), :stdout("\{}\n"), :sleep(2.5s)]
+    Exec.register("/b", Script { code: 3, steps })
+    lab = start_command("one --bridge /b --real-time")
+    wait(3s)
+    lines = lab.stdout().lines().map(line => copy line.trim())
+    expect lines.size == 3 and lines[1..].all(line => line.starts_with("2.5"))
+    expect lines[1].ends_with("  bridge z crashed: it exited with code 3")
+    expect lines[2].ends_with("  convergence is lost")
+    expect lab.wait_for_exit(10m) == 1
+  })
+}
+
 test "the time for which the lab is suspended isn't held against a bridge" {
   with_lab(() => {
     write_file("one", "bridge z\nrun 0s")
