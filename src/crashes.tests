@@ -12,17 +12,25 @@ import ./networks { generate }
 
 with scenarios
 
-const end_us = 25_000
+const end = 25s
 
-// `at_us` is before the run's end.
-data Death { victim: Text, at_us: Int, exit_code: u8 }
+// The simulated machine takes some milliseconds to start a process, or to tell of an exit.
+const slack = 20ms
 
-// Returns a topology file, and what becomes of one of its bridges.
+// `at` is before the run's end.
+data Death { victim: Text, at: Duration, exit_code: u8 }
+
+// Returns a topology file, and what becomes of one of its bridges. The network is slowed down a
+// thousandfold, so that its rounds are far apart.
 fn draw(seed: Int) -> (Text, Death) {
   var rng = random.new(seed)
-  network = generate(edit rng, [0, 0, 30, 100], end_us)
+  network = generate(edit rng, [0, 0, 30, 100], end.ms())
+  file = network.file()
+    .replace("us", "ms")
+    .replace("interval 10ms", "interval 10s")
+    .replace("3.3ms", "1s")
   victim = "b{rng.below(network.bridge_count())}"
-  (network.file(), Death { victim, at_us: rng.below(end_us), exit_code: u8(rng.below(2)) })
+  (file, Death { victim, at: rng.below((end - slack).ms()) * 1ms, exit_code: u8(rng.below(2)) })
 }
 
 // A real bridge, which stops reading once `quits_after` says so of a turn. Returns whether it did.
@@ -40,9 +48,9 @@ fn serve(quits_after: fn(Turn) -> Bool) -> Bool {
 
 fn Death.is_ours(self) -> Bool { Env.args()[0].text() == @victim }
 
-// The victim quits after its first turn from `at_us` on, and takes a moment to exit.
+// The victim quits after its first turn from `at` on, and takes a moment to exit.
 fn quitting_bridge(death: Death) -> u8 {
-  has_quit = serve(turn => death.is_ours() and death.at_us <= turn.now_us < end_us) catch _ {
+  has_quit = serve(turn => death.is_ours() and death.at <= turn.now_us * 1us < end) catch _ {
     return 9
   }
 
@@ -71,6 +79,39 @@ test "whichever turn a bridge quits after, and with whatever code, it's reported
       )
       expect result.stdout.ends_with("\nrun incomplete: {death.victim} crashed\n")
       expect result.exit_code == 1
+    },
+  )
+}
+
+// The victim dies at `at` by the real clock, whatever it's doing then.
+fn dying_bridge(death: Death) -> u8 {
+  lifetime = if death.is_ours() { death.at } else { forever }
+  _ = tasks.limit_waits(lifetime, () => serve(_ => false)) catch _ { return death.exit_code }
+  0
+}
+
+// When a line of the report says that it happened. A hop and the last line have no time.
+fn time_of(line: Str) -> Duration? { (try line.trim().cut(' ').0.replace(".", "").to_int()) * 1us }
+
+test "in real time, a bridge's death is reported at once, and the report stays in order" (
+  seed: Int,
+) {
+  (file, death) = draw(seed)
+  scenarios.run(
+    main.main,
+    autostart: false,
+    files: [("network", file)],
+    other_programs: _ => dying_bridge(death),
+    () => {
+      lines = run_command("network --real-time").stdout.lines().map(line => copy line)
+      crashes = lines.filter(line => line.contains(" crashed: "))
+      expect crashes.size == 1
+      expect crashes[0].ends_with(
+        "  bridge {death.victim} crashed: it exited with code {death.exit_code}"
+      )
+      expect time_of(crashes[0]) is some(time) and (time - death.at).abs() <= slack
+      expect lines.filter_map(line => time_of(line)).is_sorted()
+      expect lines.last() == "run incomplete: {death.victim} crashed"
     },
   )
 }
