@@ -57,9 +57,12 @@ fn Bridges.send(edit self, key: Size, line: Str) { _ = @children.send(key, "{lin
 // Has the bridges take their turns side by side. Each of them answers or crashes, and any other
 // may crash too. The outcomes are in the bridges' order, whichever finished first.
 pub fn Bridges.exchange(edit self, turns: Map<Size, Turn>) -> List<(Size, Outcome)> {
-  require turns.all((key, _) => @bridges[key].state is :idle)
+  require turns.all(
+    (key, _) => @bridges[key].state is :idle or @outcomes.any(each => each.0 == key)
+  )
 
   for key, turn in turns {
+    if @bridges[key].state is :gone { continue }  // It crashed while it was being watched.
     @bridges[key].state = :working(turn.now_us)
     @working_count += 1
     @send(key, json.encode(turn))
@@ -71,6 +74,14 @@ pub fn Bridges.exchange(edit self, turns: Map<Size, Turn>) -> List<(Size, Outcom
   }
 
   @take_outcomes()
+}
+
+// Waits until `deadline`, or until a bridge crashes, which the next `exchange` then returns.
+pub fn Bridges.watch_until(edit self, deadline: MonotonicTime) {
+  while @outcomes.is_empty() and Clock.monotonic() < deadline {
+    tasks.limit_waits(max(deadline - Clock.monotonic(), 0s), () => @children.wait())
+    @handle_events()
+  }
 }
 
 // Asks the bridges to exit, by closing their input, and returns the crashes of those that don't do

@@ -2,7 +2,6 @@ import cli
 import io
 import logging
 import system
-import tasks
 import unix
 import ./bridges { Bridges, Outcome }
 import ./event_log
@@ -50,20 +49,25 @@ fn bridge_program(options: Options) -> Text? {
 fn run(topology: Topology, program: Str, options: Options) -> Bool {
   var lab = Lab(topology), bridges = Bridges.start(program, topology.bridges, options.patience)
   started = Clock.monotonic()
-  while lab.next_round() is some(now) {
-    if options.real_time { sleep_until(started + now) }
+  while lab.next_round() is some(due) {
+    var now = due
+    if options.real_time {
+      // A crash cuts the wait short, and has a round of its own.
+      bridges.watch_until(started + due)
+      now = min(Clock.monotonic() - started, due)
+    }
+
     turns = lab.begin_round(now)
     record(edit lab, bridges.exchange(turns))
   }
 
-  if options.real_time { sleep_until(started + topology.end) }
+  // There's only time left if no bridge is.
+  if options.real_time { bridges.watch_until(started + topology.end) }
   lab.end_run()
   record(edit lab, bridges.close())
   Console.print(lab.verdict())
   lab.is_complete()
 }
-
-fn sleep_until(time: MonotonicTime) { _ = tasks.sleep(max(time - Clock.monotonic(), 0s)) }
 
 fn record(edit lab: Lab, take outcomes: List<(Size, Outcome)>) {
   // No crash is passed over.
