@@ -36,3 +36,27 @@ awk -v n=256 'BEGIN {
 grep -q 'hop 255: b256.west in 510ms' out
 [ "$(grep -c ' hop ' out)" = 255 ]
 grep -q 'run complete: converged' out
+
+# Runs a script of 100,000 steps, which begin at 1s and are $1 microseconds apart. That takes the
+# lab a second or two, and minutes if each step's cost grows with the number of the others.
+long_script() {
+  gap=$1 setup=$2 step=$3
+  shift 3
+  awk -v gap="$gap" -v setup="$setup" -v step="$step" 'BEGIN {
+    print "bridge a\nport 1\nmep acme/1 level 5 down peers 2"
+    print "bridge z\nport 1\nmep acme/2 level 5 down peers 1"
+    print "link a.1 z.1\n" setup
+    for (i = 0; i < 100000; i++) print "at " (1000000 + i * gap) "us " step
+  }' > script
+  code=0
+  (ulimit -t 20; "$PROGRAM" script "$@" > out 2> err) || code=$?
+}
+
+# Checks that run's exit code, and that each step has a line with this in it.
+gave() {
+  [ "$code" = "$1" ] || { echo "$setup, $step: exited with $code, not $1"; exit 1; }
+  [ "$(grep -c "$2" out)" = 100000 ] || { echo "$setup, $step: not all gave '$2'"; exit 1; }
+}
+
+long_script 0 'run 2s' 'loopback acme/1 to z.1'
+gave 0 ': reached in 2ms'
