@@ -60,3 +60,19 @@ gave() {
 
 long_script 0 'run 2s' 'loopback acme/1 to z.1'
 gave 0 ': reached in 2ms'
+long_script 10 'run 9s' 'trace acme/1 to z.1'
+gave 0 ': reached in 2ms'
+long_script 10 'run 9s\nat 0s cut a.1' 'loopback acme/1 to z.1'
+gave 0 ': not reached in 5s'
+long_script 10 'run 3s\nat 0s cut a.1' 'loopback acme/1 to z.1'
+gave 0 ': not reached before the run ended'
+long_script 10 'run 9s' 'cut a.1'
+gave 0 ' is cut'
+
+# The same, to and from a bridge that has crashed.
+printf '#!/bin/sh\n[ "$1" = a ] && exec "%s/bridge"\n' "$BIN" > only_a
+chmod +x only_a
+long_script 10 'run 9s' 'loopback acme/1 to z.1' --bridge ./only_a
+gave 1 ': not reached in 5s'
+long_script 10 'run 9s' 'loopback acme/2 to a.1' --bridge ./only_a
+gave 1 ': abandoned'
