@@ -1,12 +1,12 @@
 // The state of a run. It does no input or output, and its clock jumps from one event to the next.
 //
 // A run is a series of rounds. In each, the bridges that have something to do take a turn.
-import /share/cfm { Address }
+import /share/cfm { Address, ProbeId }
 import /share/config { EndpointName }
 import /share/protocol { Answer, Order, PortFrame, Report, Turn, notices_of }
 import ./convergence { Monitor }
 import ./events { Entry, Event }
-import ./probes { Finished, Probe, Probes }
+import ./probes { Ending, Finished, Probe, Probes }
 import ./relay { Relay }
 import ./topology { PortId, Request, Step, Topology }
 
@@ -179,8 +179,8 @@ pub fn Lab.begin_round(edit self, now: Duration) -> Map<Size, Turn> {
       every frame in turn.frames { has_arrived(frame, key, old @relay, @relay, now) }
     }
 
+    @finish_probes(turns[bridge].orders.map(order => order.probe), :bridge_crashed)
     turns.swap_remove(bridge)
-    @abandon_probes(bridge)
   }
 
   turns
@@ -208,8 +208,8 @@ fn Lab.begin_probe(edit self, request: Request) -> Order {
   Order { probe, kind, from, target: @topology.port(to).address }
 }
 
-fn Lab.abandon_probes(edit self, bridge: Size) {
-  @report_probes(@probes.finish(:bridge_crashed, (_, probe) => probe.bridge == bridge))
+fn Lab.finish_probes(edit self, ids: [ProbeId], ending: Ending) {
+  @report_probes(ids.map(id => @probes.finish(id, ending)))
 }
 
 fn Lab.report_probes(edit self, take probes: List<Finished>) {
@@ -255,7 +255,7 @@ pub fn Lab.accept(edit self, bridge: Size, take answer: Answer) {
 
   for reply in replies {
     port = @port_names.get(reply.from) else "the unknown address {reply.from.hex(12)}"
-    @report_probes(@probes.hear(reply, port, @now))
+    if @probes.hear(reply, port, @now) is some(finished) { @report(:probed(finished)) }
   }
 }
 
@@ -287,7 +287,7 @@ pub fn Lab.lose_bridge(edit self, bridge: Size, reason: Str) {
   @wakes[bridge] = none
   @crashed.push(bridge)
   @report(:crashed(@topology.bridges[bridge].name, reason))
-  @abandon_probes(bridge)
+  @finish_probes(@probes.waiting_where(probe => probe.bridge == bridge), :bridge_crashed)
 }
 
 // A link with no delay takes another round to deliver, so nothing is judged until that's over.
@@ -309,7 +309,7 @@ pub fn Lab.end_round(edit self) {
 
 pub fn Lab.end_run(edit self) {
   @now = @topology.end
-  @report_probes(@probes.finish(:run_ended, (_, _) => true))
+  @finish_probes(@probes.waiting_where(_ => true), :run_ended)
 }
 
 pub fn Lab.is_complete(self) -> Bool { @crashed.is_empty() }

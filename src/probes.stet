@@ -20,46 +20,45 @@ pub data Probe {
 pub type Ending = reached | timed_out | run_ended | bridge_crashed
 pub data Finished { probe: Probe, ending: Ending }
 
-// The probes that are waiting for replies, oldest first.
-pub type Probes { waiting: Map<ProbeId, Probe> = Map(), last_id: ProbeId = 0 }
+// The probes that are waiting for replies. They're numbered in the order of sending, and `oldest`
+// is the first that's still waiting, or else the next to be sent.
+pub type Probes { waiting: Map<ProbeId, Probe> = Map(), oldest: ProbeId = 1, next_id: ProbeId = 1 }
 
 pub fn Probes.new() -> Probes { Probes {} }
 
 pub fn Probes.begin(edit self, take probe: Probe) -> ProbeId {
-  @last_id += 1
-  @waiting[@last_id] = probe
-  @last_id
+  id = @next_id
+  @next_id += 1
+  @waiting[id] = probe
+  id
 }
 
 // The target's reply finishes a probe, since the others have less far to come. A late reply is
 // ignored.
-pub fn Probes.hear(edit self, reply: Reply, port: Str, now: Duration) -> List<Finished> {
-  edit probe = @waiting.get(reply.probe) else return []
+pub fn Probes.hear(edit self, reply: Reply, port: Str, now: Duration) -> Finished? {
+  edit probe = @waiting.get(reply.probe) else return none
   probe.hops.push(Hop { number: reply.hop, port, round_trip: now - probe.sent })
-  if reply.is_target { @finish(:reached, (id, _) => id == reply.probe) } else { [] }
+  if reply.is_target { @finish(reply.probe, :reached) } else { none }
 }
 
-pub fn Probes.next_deadline(self) -> Duration? {
-  for _, oldest in @waiting { return oldest.sent + reply_time }
-  none
-}
+pub fn Probes.next_deadline(self) -> Duration? { (try @waiting.get(@oldest)).sent + reply_time }
 
 pub fn Probes.expire(edit self, now: Duration) -> List<Finished> {
-  if @next_deadline() is some(deadline) and deadline > now { return [] }
-  @finish(:timed_out, (_, probe) => probe.sent + reply_time <= now)
+  var expired = List<Finished>()
+  while @next_deadline() is some(deadline) and deadline <= now {
+    expired.push(@finish(@oldest, :timed_out))
+  }
+
+  expired
 }
 
-pub fn Probes.finish(
-  edit self,
-  ending: Ending,
-  is_chosen: fn(ProbeId, Probe) -> Bool,
-) -> List<Finished> {
-  chosen = @waiting.filter_map((id, probe) => if is_chosen(id, probe) {
-    Finished { probe, ending }
-  } else {
-    none
-  })
+// Oldest first. This looks at every probe that's waiting.
+pub fn Probes.waiting_where(self, is_chosen: fn(Probe) -> Bool) -> List<ProbeId> {
+  @waiting.filter_map((id, probe) => if is_chosen(probe) { id } else { none }).sorted()
+}
 
-  if not chosen.is_empty() { @waiting.retain((id, probe) => not is_chosen(id, probe)) }
-  chosen
+pub fn Probes.finish(edit self, id: ProbeId, ending: Ending) -> Finished {
+  probe = @waiting.swap_remove(id) else panic("the probe is waiting")
+  while @oldest < @next_id and not @waiting.has(@oldest) { @oldest += 1 }
+  Finished { probe, ending }
 }
