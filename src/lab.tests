@@ -1,4 +1,5 @@
 // These run whole networks, with the real bridge's logic in place of its process.
+import /share/protocol { Reply }
 import ./networks { run_in_process }
 import ./topology_file
 
@@ -182,6 +183,19 @@ test "a reply that comes just at the deadline counts, and a later one doesn't" {
   report = report_of(file)
   expect report.contains("5.000000  loopback from acme/1 to m.1: {result}")
   expect report.count("loopback") == 1
+}
+
+test "a probe isn't reached on another bridge's word, or by a reply from another port" {
+  var lab = Lab(topology_file.parse(chain("at 0s cut m.2\nat 0s trace acme/1 to z.1\nrun 1s")))
+  order = lab.begin_round(0s)[0].orders[0]
+  middle = lab.topology.bridges[1].ports[0].address
+  (speaker, from) = each((2, order.target), (0, middle))
+  lab.accept(speaker, Answer { replies: [Reply { probe: order.probe, from }] })
+  lab.end_run()
+
+  lines = lab.take_entries().flat_map(entry => entry.lines()).map(line => copy line.trim())
+  expect lines[1] == "1.000000  trace from acme/1 to z.1: not reached before the run ended"
+  expect lines[2..] == if speaker == 0 { ["hop 1: m.1 in 0s"] } else { [] }
 }
 
 test "a probe from a bridge that crashes, or has crashed, is abandoned" {
