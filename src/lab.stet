@@ -209,6 +209,8 @@ fn Lab.begin_probe(edit self, request: Request) -> Order {
 }
 
 fn Lab.finish_probes(edit self, ids: [ProbeId], ending: Ending) {
+  proved require ending is not :reached
+
   @report_probes(ids.map(id => @probes.finish(id, ending)))
 }
 
@@ -255,7 +257,7 @@ pub fn Lab.accept(edit self, bridge: Size, take answer: Answer) {
 
   for reply in replies {
     port = @port_names.get(reply.from) else "the unknown address {reply.from.hex(12)}"
-    if @probes.hear(reply, port, @now) is some(finished) { @report(:probed(finished)) }
+    if @probes.hear(bridge, reply, port, @now) is some(finished) { @report(:probed(finished)) }
   }
 }
 

@@ -18,7 +18,10 @@ pub data Probe {
 }
 
 pub type Ending = reached | timed_out | run_ended | bridge_crashed
-pub data Finished { probe: Probe, ending: Ending }
+
+pub type Finished { pub readonly probe: Probe, pub readonly ending: Ending }
+  // No probe is called reached unless the port that it was sent to has replied.
+  claim if @ending is :reached { @probe.hops.last() is some(hop) and hop.port == @probe.to }
 
 // The probes that are waiting for replies. They're numbered in the order of sending, and `oldest`
 // is the first that's still waiting, or else the next to be sent.
@@ -34,8 +37,21 @@ pub fn Probes.begin(edit self, take probe: Probe) -> ProbeId {
 }
 
 // The target's reply finishes a probe, since the others have less far to come. A late reply is
-// ignored.
-pub fn Probes.hear(edit self, reply: Reply, port: Str, now: Duration) -> Finished? {
+// ignored. `bridge` is the one that passed the reply on, and `port` names the reply's sender.
+pub fn Probes.hear(edit self, bridge: Size, reply: Reply, port: Str, now: Duration) -> Finished? {
+  // A bridge has no say in another's probes.
+  claim every id, probe in old @waiting {
+    if probe.bridge != bridge { identical(@waiting.get(id), some(probe)) }
+  }
+
+  // A probe's target is believed, when its own bridge hears from it.
+  claim if (old @waiting).get(reply.probe) is some(probe)
+      and probe.bridge == bridge
+      and probe.to == port
+      and reply.is_target {
+    result?.ending == :reached
+  }
+
   edit probe = @waiting.get(reply.probe) else return none
   probe.hops.push(Hop { number: reply.hop, port, round_trip: now - probe.sent })
   if reply.is_target { @finish(reply.probe, :reached) } else { none }
@@ -58,6 +74,15 @@ pub fn Probes.waiting_where(self, is_chosen: fn(Probe) -> Bool) -> List<ProbeId>
 }
 
 pub fn Probes.finish(edit self, id: ProbeId, ending: Ending) -> Finished {
+  proved require if ending is :reached and @waiting.get(id) is some(probe) {
+    probe.hops.last() is some(hop) and hop.port == probe.to
+  }
+
+  claim result.ending == ending
+  claim every other: ProbeId {
+    other == id or identical(@waiting.get(other), (old @waiting).get(other))
+  }
+
   probe = @waiting.swap_remove(id) else panic("the probe is waiting")
   while @oldest < @next_id and not @waiting.has(@oldest) { @oldest += 1 }
   Finished { probe, ending }
