@@ -53,8 +53,9 @@ pub fn Probes.hear(edit self, bridge: Size, reply: Reply, port: Str, now: Durati
   }
 
   edit probe = @waiting.get(reply.probe) else return none
+  if probe.bridge != bridge { return none }
   probe.hops.push(Hop { number: reply.hop, port, round_trip: now - probe.sent })
-  if reply.is_target { @finish(reply.probe, :reached) } else { none }
+  if reply.is_target and port == probe.to { @finish(reply.probe, :reached) } else { none }
 }
 
 pub fn Probes.next_deadline(self) -> Duration? { (try @waiting.get(@oldest)).sent + reply_time }
