@@ -140,6 +140,25 @@ test "a bridge that breaks the protocol is stopped, and has crashed" {
   expect_crash(Script { steps: [:read_until("now_us"), :stdout("{answer}\n"), :sleep(1h)] }, reason)
 }
 
+test "a bridge that keeps a frame going round a link with no delay is stopped" {
+  with_lab(() => {
+    write_file("loop", "bridge z\nport 1\nport 2\nlink z.1 z.2 delay 0s\nrun 1s")
+
+    // It would go on for ever, but then the test couldn't fail.
+    var steps: List<exec.ScriptStep> = []
+    for _ in 0..500 {
+      steps += [:read_until("now_us"), :stdout(`{"frames":[{"port":0,"bytes":""}]}` + "\n")]
+    }
+
+    Exec.register("/b", Script { steps })
+    result = run_command("loop --bridge /b")
+    expect result.stdout.contains(
+      "0.000000  bridge z crashed: it kept sending frames while no time"
+    )
+    expect result.exit_code == 1
+  })
+}
+
 test "a bridge that fails or hangs as it's closed has crashed too" {
   var steps: List<exec.ScriptStep> = []
   for _ in 0..6 { steps += [:read_until("now_us"), :stdout("\{}\n")] }
