@@ -1,11 +1,11 @@
-// These run the real lab on generated networks, one of whose bridges dies of its own accord.
+// These run the real lab on generated networks, with bridges that die or misbehave.
 import io
 import json
 import random
 import tasks
 import server/scenarios { run_command }
 import /share/config { BridgeConfig }
-import /share/protocol { Turn }
+import /share/protocol { Answer, PortFrame, Turn }
 import ./bridge/switch { Switch }
 import ./main
 import ./networks { generate }
@@ -112,6 +112,40 @@ test "in real time, a bridge's death is reported at once, and the report stays i
       expect time_of(crashes[0]) is some(time) and (time - death.at).abs() <= slack
       expect lines.filter_map(line => time_of(line)).is_sorted()
       expect lines.last() == "run incomplete: {death.victim} crashed"
+    },
+  )
+}
+
+// Sends one frame at every turn, from a port that the first frame's port decides.
+fn reckless_bridge(seed: Int) {
+  var input = io.stdin(), rng = random.new(seed), turn_counts = Map<Int, Int>()
+  config = json.decode<BridgeConfig>(input.read_line() else return)
+  exits = config.ports.map(_ => rng.below(config.ports.size))
+  while input.read_line() is some(line) {
+    turn = json.decode<Turn>(line)
+    turn_counts.increment(turn.now_us)
+    if turn_counts[turn.now_us] > 500 { return io.print_error("the clock is stuck") }
+
+    port = if turn.frames.first() is some(frame) { exits[frame.port] } else { exits[0] }
+    io.write_stdout("{json.encode(Answer { frames: [PortFrame { port, bytes: [] }] })}\n")
+  }
+}
+
+test "wherever the bridges send their frames, the clock moves on and the run ends" (seed: Int) {
+  var rng = random.new(seed)
+  scenarios.run(
+    main.main,
+    autostart: false,
+    files: [("network", generate(edit rng, [0], 5_000).file())],
+    other_programs: _ => {
+      reckless_bridge(seed) catch _ { return 9 }
+      0
+    },
+    () => {
+      result = run_command("network")
+      expect not result.stderr.contains("the clock is stuck")
+      expect result.stdout.lines().last() is some(line) and line.starts_with("run ")
+      expect result.stdout.count(" crashed: ") == result.stdout.count(" crashed: it kept sending")
     },
   )
 }
