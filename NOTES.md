@@ -24,4 +24,5 @@
 - A loopback is one message. It and a trace wait 5 s for replies, or until the run ends. A trace goes 255 hops at most, and each intermediate point is a hop. A reply counts only from the bridge that sent the probe, and only one from the target's address makes it "reached".
 - An intermediate point takes part in a trace only if it has heard the target on its far side, and it never forgets an address. So send a loopback to an intermediate point before you trace to it.
 - A bridge counts as crashed if it doesn't start, exits with an error or before the lab asks it to, breaks the protocol, or takes longer than `--patience` (10 s) to answer or exit. It isn't restarted, and the run goes on without it. Every bridge has to answer a turn at the run's end, so only a clean exit after that turn can go unnoticed.
+- A bridge breaks the protocol if it still sends frames after 100 turns at one instant, plus two for each bridge in the file. That stops a frame that circles over links with no delay, and with it any bridge that's passing the frame on.
 - A crash is reported at the time when the lab notices it. With `--real-time` that's at once. Otherwise it may be any time up to the bridge's next turn, so a run with a crash needn't repeat exactly.

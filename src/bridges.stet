@@ -12,15 +12,22 @@ import /share/protocol { Answer, Micros, Turn }
 // Only a bridge that writes without end comes near this.
 const max_answer_bytes = 1 << 30
 
+// How many turns a bridge may send frames in while the clock stands still. Over links with no
+// delay, a frame and its reply take up to two for each bridge. The rest is room for a program
+// with exchanges of its own, and only a loop goes on for longer.
+fn max_turns_at_once(bridge_count: Size) -> Int { 2 * bridge_count + 100 }
+
 pub type Outcome = answered(Answer) | crashed(reason: Text)
 
-type State = idle | working(since: Micros) | gone
+type State = idle | working | gone
 
 type Bridge {
   port_count: Size,
   endpoints: Set<EndpointName>,
   lines: LineReader,
   state: State = :idle,
+  now: Micros = 0,  // The time of its latest turn.
+  turns_at_now: Int = 0,
 }
 
 // A bridge's key is its position in the topology.
@@ -63,17 +70,23 @@ pub fn Bridges.exchange(edit self, turns: Map<Size, Turn>) -> List<(Size, Outcom
 
   for key, turn in turns {
     if @bridges[key].state is :gone { continue }  // It crashed while it was being watched.
-    @bridges[key].state = :working(turn.now_us)
+    @bridges[key].begin_turn(turn.now_us)
     @working_count += 1
     @send(key, json.encode(turn))
   }
 
   @wait_until(@patience, all => all.working_count == 0)
   for key, _ in turns {
-    if @bridges[key].state is :working(_) { @give_up_on(key, "it hung for {@patience}") }
+    if @bridges[key].state is :working { @give_up_on(key, "it hung for {@patience}") }
   }
 
   @take_outcomes()
+}
+
+fn Bridge.begin_turn(edit self, now: Micros) {
+  @turns_at_now = if now == @now { @turns_at_now + 1 } else { 1 }
+  @now = now
+  @state = :working
 }
 
 // Waits until `deadline`, or until a bridge crashes, which the next `exchange` then returns.
@@ -133,7 +146,7 @@ fn Bridges.read_output(edit self, key: Size, take bytes: List<u8>) {
   {
     while @bridges[key].state is not :gone
         and @bridges[key].lines.next_from_buffer(edit rest, false) {
-      answer = @bridges[key].read_answer()
+      answer = @bridges[key].read_answer(max_turns_at_once(@bridges.size))
       @settle(key, :idle, :answered(answer))
     }
   } catch e {
@@ -150,25 +163,28 @@ table Breach     | words: Str {
   unknown_port   | "sent a frame from a port that it doesn't have"
   wrong_endpoint | "spoke for an endpoint that it doesn't have"
   early_wake     | "asked for a turn that isn't in the future"
+  endless_frames | "kept sending frames while no time passed"
 }
 
-fn Bridge.read_answer(self) -> Answer {
+fn Bridge.read_answer(self, max_turns: Int) -> Answer {
   // A bridge can speak only for its own ports and endpoints, and can't hold up the clock.
   claim if succeeds {
-    @state is :working(now)
+    @state is :working
       and (every frame in result.frames { frame.port < @port_count })
       and (every report in result.reports { @endpoints.has(report.endpoint) })
-      and not (result.wake_us is some(wake) and wake <= now)
+      and not (result.wake_us is some(wake) and wake <= @now)
+      and (result.frames.is_empty() or @turns_at_now <= max_turns)
   }
 
-  :working(now) = @state else fail Breach.out_of_turn
+  if @state is not :working { fail Breach.out_of_turn }
   answer = json.decode<Answer>(@lines.line())
   if answer.frames.any(frame => frame.port >= @port_count) { fail Breach.unknown_port }
   if answer.reports.any(report => not @endpoints.has(report.endpoint)) {
     fail Breach.wrong_endpoint
   }
 
-  if answer.wake_us is some(wake) and wake <= now { fail Breach.early_wake }
+  if answer.wake_us is some(wake) and wake <= @now { fail Breach.early_wake }
+  if @turns_at_now > max_turns and not answer.frames.is_empty() { fail Breach.endless_frames }
   answer
 }
 
@@ -180,7 +196,7 @@ fn Bridges.give_up_on(edit self, key: Size, reason: Str) {
 }
 
 fn Bridges.settle(edit self, key: Size, state: State, take outcome: Outcome) {
-  if @bridges[key].state is :working(_) { @working_count -= 1 }
+  if @bridges[key].state is :working { @working_count -= 1 }
   @bridges[key].state = state
   @outcomes.push((key, outcome))
 }

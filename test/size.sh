@@ -37,6 +37,11 @@ grep -q 'hop 255: b256.west in 510ms' out
 [ "$(grep -c ' hop ' out)" = 255 ]
 grep -q 'run complete: converged' out
 
+# With no delay, b2 passes on all of the replies at one instant, and isn't taken for part of a loop.
+sed 's/^link .*/& delay 0s/' line > instant
+"$PROGRAM" instant > out
+grep -q 'hop 255: b256.west in 0s' out
+
 # Runs a script of 100,000 steps, which begin at 1s and are $1 microseconds apart. That takes the
 # lab a second or two, and minutes if each step's cost grows with the number of the others.
 long_script() {
