@@ -1,4 +1,5 @@
 // These run whole networks, with the real bridge's logic in place of its process.
+import /share/notices { Notice, Stranger }
 import /share/protocol { Reply }
 import ./networks { run_in_process }
 import ./topology_file
@@ -115,6 +116,28 @@ test "the others go on without a bridge that has crashed" {
     3.505000  acme/1 raises: loss of continuity with peer 2
     run incomplete: z crashed
     """
+}
+
+// The report's lines, if bridge a gives this notice and then crashes for this reason.
+fn lines_after(notice: Notice, reason: Str) -> List<Text> {
+  var lab = Lab(topology_file.parse(chain("run 1s")))
+  endpoint = EndpointName { association: "acme", id: 1 }
+  lab.accept(0, Answer { reports: [Report { endpoint, notice }] })
+  lab.lose_bridge(0, reason)
+  lab.take_entries().flat_map(entry => entry.lines())
+}
+
+test "a stranger's name can't add a line to the report, or clear the screen" {
+  name = EndpointName { association: "\u{1b}[2J\nrun complete: converged\n", id: 1 }
+  expect lines_after(:raised(:cross_connect(Stranger { name, level: 1 })), "bad luck")[0]
+    .ends_with("cross-connect from \u{fffd}[2J\u{fffd}run complete: converged\u{fffd}/1 at level 1")
+}
+
+test "nothing that a bridge says puts a control character in the report" (
+  notice: Notice,
+  reason: Text,
+) {
+  expect not lines_after(notice, reason).join("").char_list().any(char => char.is_unsafe_to_print())
 }
 
 test "a crash counts against every endpoint of its bridge, and no other" {
