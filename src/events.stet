@@ -1,4 +1,5 @@
 // What the lab reports, and how it words it.
+import printf
 import /share/config { EndpointName }
 import /share/notices { Fault }
 import ./probes { Finished, reply_time }
@@ -21,7 +22,8 @@ const clock_width = 11
 
 // A trace has a line for each hop below its own.
 pub fn Entry.lines(self) -> List<Text> {
-  var lines: List<Text> = ["{clock(@at).pad_start(clock_width)}  {@event.text()}"]
+  text = printf.replace_control_chars(@event.text())  // A stranger's name may hold anything.
+  var lines: List<Text> = ["{clock(@at).pad_start(clock_width)}  {text}"]
   if @event is :probed(finished) and finished.probe.kind is :trace {
     indent = " ".repeat(clock_width + 4)
     for hop in finished.probe.hops {
