@@ -168,6 +168,13 @@ test "a bridge that fails or hangs as it's closed has crashed too" {
   expect_crash(Script { code: 7, steps: steps + [:read_to_end, :sleep(linger)] }, reason)
 }
 
+test "a bridge that speaks as it's closed has crashed, whether or not it ends the line" {
+  var steps: List<exec.ScriptStep> = []
+  for _ in 0..6 { steps += [:read_until("now_us"), :stdout("\{}\n")] }
+  steps += [:read_to_end, :stdout(each("bye\n", "bye"))]
+  expect_crash(Script { steps }, "it spoke out of turn")
+}
+
 test "a bridge that exits after its last turn, but before it's asked to, has crashed" {
   with_lab(() => {
     write_file("one", "bridge z\nrun 4s")
