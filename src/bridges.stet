@@ -132,8 +132,10 @@ fn Bridges.wait_until(edit self, limit: Duration, is_done: fn(Bridges) -> Bool) 
 fn Bridges.handle_events(edit self) {
   while @children.next() is some(event) {
     match take event {
-      :output(key, bytes) => @read_output(key, bytes)
-      :exited(key, result) => if not (@is_closing and result.status is :exited(0)) {
+      :output(key, bytes) => @read_output(key, bytes, has_ended: false)
+      :exited(key, result) => if @is_closing and result.status is :exited(0) {
+        @read_output(key, [], has_ended: true)
+      } else {
         @give_up_on(key, describe(result.status))
       }
       :error(_, _) | :writable(_) => {}
@@ -141,11 +143,11 @@ fn Bridges.handle_events(edit self) {
   }
 }
 
-fn Bridges.read_output(edit self, key: Size, take bytes: List<u8>) {
+fn Bridges.read_output(edit self, key: Size, take bytes: List<u8>, has_ended: Bool) {
   var rest = bytes
   {
     while @bridges[key].state is not :gone
-        and @bridges[key].lines.next_from_buffer(edit rest, false) {
+        and @bridges[key].lines.next_from_buffer(edit rest, has_ended) {
       answer = @bridges[key].read_answer(max_turns_at_once(@bridges.size))
       @settle(key, :idle, :answered(answer))
     }
