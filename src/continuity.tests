@@ -5,7 +5,7 @@ import ./events { Entry, describe }
 import ./networks { Mep, Network, Port, generate, run_in_process }
 
 // Endpoints are known by their ids, which differ throughout a generated network.
-data Hearing { listener: Int, sender: Mep, at: Int }
+data Hearing { listener: Int, sender: Mep, sent: Int, at: Int }
 
 type Point = down(Mep) | mip(Int) | up(Mep)
 
@@ -17,7 +17,8 @@ fn points_of(port: Port) -> List<Point> {
     + meps.filter(mep => mep.is_up).reversed().map(mep => Point.up(mep))
 }
 
-type Walk { network: Network, blocked: Set<Int>, heard: List<Hearing> = [] }
+// `sent` is when the check that's being followed set out.
+type Walk { network: Network, blocked: Set<Int>, sent: Int = 0, heard: List<Hearing> = [] }
 
 fn Walk.cross_port(edit self, port: Int, is_inward: Bool, sender: Mep, at: Int) {
   points = points_of(@network.ports[port])
@@ -25,7 +26,10 @@ fn Walk.cross_port(edit self, port: Int, is_inward: Bool, sender: Mep, at: Int) 
     match point {
       :mip(level) => if level > sender.level { return }
       :down(mep) | :up(mep) => if mep.level >= sender.level {
-        if mep.is_up != is_inward { @heard.push(Hearing { listener: mep.id, sender, at }) }
+        if mep.is_up != is_inward {
+          @heard.push(Hearing { listener: mep.id, sender, sent: @sent, at })
+        }
+
         return
       }
     }
@@ -60,7 +64,8 @@ fn hearings(network: Network) -> List<Hearing> {
   for number, port in network.ports {
     for mep in port.meps {
       for count in 0..=network.end / mep.period {
-        walk.leave_port(number, mep.is_up, mep, count * mep.period)
+        walk.sent = count * mep.period
+        walk.leave_port(number, mep.is_up, mep, walk.sent)
       }
     }
   }
@@ -101,6 +106,29 @@ fn outlook(mep: Mep, heard: [Hearing], now: Int) -> Outlook {
   Outlook { sees_every_peer: missing.is_empty(), has_stranger, faults }
 }
 
+// Whether the latest check from a peer says that it has a fault. That's none if it turns on what
+// the peer heard at the very instant of sending, which may have come before or after.
+fn sees_defect(mep: Mep, peer: Int, heard: [Hearing], now: Int) -> Bool? {
+  latest = heard.last_where(
+    each => each.listener == mep.id and each.sender.id == peer and each.at <= now
+  ) else return false
+  sender = latest.sender
+  is_alike =
+    (sender.association, sender.level, sender.period) == (mep.association, mep.level, mep.period)
+  if not is_alike or now >= latest.at + lifetime(mep) { return false }
+
+  earlier = heard.filter(each => each.listener == peer and each.at < latest.sent)
+  before = outlook(sender, earlier, latest.sent).faults
+  after = outlook(sender, heard, latest.sent).faults
+  if before.has_any(after) {
+    true
+  } else if before.is_empty() and after.is_empty() {
+    false
+  } else {
+    none
+  }
+}
+
 // A peer that's lost at this very instant counts, since frames come before timers.
 fn has_lately_heard(mep: Mep, peer: Int, heard: [Hearing], now: Int) -> Bool {
   heard.any(
@@ -134,6 +162,7 @@ fn generate_with_peers(seed: Int) -> Network {
 // What a reader of the report would believe so far. Faults are by endpoint.
 type Belief {
   faults: Map<Int, Set<Text>> = Map(),
+  defects: Set<(Int, Int)> = Set(),  // An endpoint, and the peer that has the defect.
   has_seen_peers: Set<Int> = Set(),
   is_converged: Bool = false,
 }
@@ -141,7 +170,8 @@ type Belief {
 // No line may repeat what's known already.
 fn Belief.read(edit self, entry: Entry) {
   match entry.event {
-    :raised(_, :remote_defect(_)) | :cleared(_, :remote_defect(_)) => {}
+    :raised(name, :remote_defect(peer)) => expect @defects.add((name.id, peer))
+    :cleared(name, :remote_defect(peer)) => expect @defects.swap_remove((name.id, peer))
     :raised(name, fault) => expect @faults.get_or_insert(name.id, Set()).add(describe(fault))
     :cleared(name, fault) => expect @faults[name.id].swap_remove(describe(fault))
     :sees_every_peer(name) => expect @has_seen_peers.add(name.id)
@@ -173,6 +203,12 @@ fn check_report(seed: Int) -> Text {
     for mep in meps {
       Outlook { sees_every_peer, has_stranger, faults } = outlook(mep, heard, now)
       expect (belief.faults.get(mep.id) else Set()) == faults
+      for peer in mep.peers {
+        if sees_defect(mep, peer, heard, now) is some(has_defect) {
+          expect belief.defects.has((mep.id, peer)) == has_defect
+        }
+      }
+
       if sees_every_peer {
         expect belief.has_seen_peers.has(mep.id) == not mep.peers.is_empty()
       }
@@ -206,6 +242,7 @@ test "the same holds of 300 fixed networks, among which every kind of event is c
     "sees every expected peer",
     "convergence is lost",
     "clears: loss of continuity",
+    "clears: remote defect",
     "clears: unexpected endpoint",
     "clears: wrong interval",
     "clears: cross-connect",
