@@ -28,6 +28,11 @@ pub type Lab {
   claim every method { (old @crashed).is_prefix_of(@crashed) }
   claim every method { identical(@topology, old @topology) }
 
+  // However an entry is made, none says "converged" unless that's so.
+  claim every method {
+    @all_see_their_peers() or convergences(@entries) <= convergences(old @entries)
+  }
+
   // The relay has the topology's links, and has cut just those that the script has so far.
   claim @relay.has_links(@topology.links) and @steps_done <= @topology.script.size
   claim every link: Size {
@@ -45,6 +50,8 @@ pub type Lab {
       @monitor.has_crashed(endpoint.name)
     }
   }
+
+spec fn convergences(entries: [Entry]) -> Int { entries.count(entry => entry.event is :converged) }
 
 spec fn leaves_cut(steps: [Step], link: Size) -> Bool {
   latest = steps.last() else return false
@@ -252,10 +259,14 @@ pub fn Lab.accept(edit self, bridge: Size, take answer: Answer) {
       @monitor.news(name) == old @monitor.news(name) + notices_of(reports[..at], name)
     }
 
+    invariant convergences(@entries) == convergences(old @entries)
+
     @note(report)
   }
 
   for reply in replies {
+    invariant convergences(@entries) == convergences(old @entries)
+
     port = @port_names.get(reply.from) else "the unknown address {reply.from.hex(12)}"
     if @probes.hear(bridge, reply, port, @now) is some(finished) { @report(:probed(finished)) }
   }
@@ -266,6 +277,8 @@ fn Lab.note(edit self, report: Report) {
     @monitor.news(other)
       == old @monitor.news(other) + if other == report.endpoint { [report.notice] } else { [] }
   }
+
+  claim convergences(@entries) == convergences(old @entries)
 
   name = report.endpoint
   @monitor.note(name, report.notice)
