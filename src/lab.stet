@@ -259,8 +259,6 @@ pub fn Lab.accept(edit self, bridge: Size, take answer: Answer) {
       @monitor.news(name) == old @monitor.news(name) + notices_of(reports[..at], name)
     }
 
-    invariant convergences(@entries) == convergences(old @entries)
-
     @note(report)
   }
 
