@@ -8,8 +8,9 @@ between them, cuts and restores links, and reports convergence, faults, loopback
     out/main examples/nested.lab                # runs at once, on a simulated clock
     out/main examples/nested.lab --real-time    # takes the run's 15 seconds
 
-The exit code is 0 for a complete run, converged or not, 1 if a bridge crashed, and 2 for a bad file
-or option. `--log` also logs cuts and faults to standard error, as JSON. Crashes are always logged.
+The exit code is 0 for a complete run, converged or not, 1 if a bridge crashed, 2 for a bad file or
+option, and 101 if the report can't be written. `--log` also logs cuts and faults to standard error,
+as JSON. Crashes are always logged.
 `--bridge PROGRAM` runs a bridge of your own, which gets its name as its argument and speaks the
 JSON lines of [share/protocol.stet](share/protocol.stet).
 
@@ -75,31 +76,39 @@ Proved, for the topology as it was read:
   past an intermediate point of a higher level, or past an endpoint of the same or a higher one. An
   intermediate point answers only its own level: a loopback to itself, and a trace to itself or to
   an address beyond it. Unless another point is in the way, it passes on such a trace with one hop
-  less, and anything else that isn't a trace or for itself unchanged. An endpoint counts a reply
-  only if it has its address and level. How messages are laid out in bytes, and how a bridge learns
-  addresses and takes frames from port to port, is only tested.
-- **An endpoint** sees a peer only after a check that agrees with its configuration, and takes any
-  other sender for a stranger. It forgets each 3.5 intervals after that sender's last check. Its
-  notices say just which peers it sees and which faults it has, and its bridge passes them all on,
-  and asks for a turn by the next deadline. That the bridge gives each endpoint its checks and runs
-  its timers, and that the lab gives the bridge that turn, is only tested.
-- **Convergence** is reported only when every endpoint in the topology is on a bridge that hasn't
-  crashed, and its notices say that it sees exactly its configured peers, with no strangers. "Sees
-  every expected peer" is reported only when its notices say so. Carrying the notices from one
-  process to the other is only tested.
+  less if it has any left, and anything else that isn't a trace or for itself unchanged. An endpoint
+  counts a reply only if it has its address and level. How messages are laid out in bytes, and how a
+  bridge learns addresses and takes frames from port to port, is only tested.
+- **An endpoint** sees a peer only after a check that agrees with its configuration, and takes the
+  sender of any other check that it can read for a stranger. It forgets each 3.5 intervals after
+  that sender's last check. Its notices say just which peers it sees and which faults it has, and
+  its bridge passes them all on, and asks for a turn by the next deadline. That the bridge gives
+  each endpoint its checks and runs its timers, and that the lab gives the bridge that turn, is only
+  tested.
+- **Convergence** is reported only when every endpoint in the topology is on a bridge that isn't
+  known to have crashed, and its notices say that it sees exactly its configured peers, with no
+  strangers. The step that reports "sees every expected peer" is taken only when its notices say so.
+  Carrying the notices from one process to the other is only tested.
+- **A loopback or a trace** is called reached only after a reply from its target's port, and a
+  reply from one bridge changes no other bridge's probe. Naming a reply's port from its address, and
+  telling which bridge it came from, is only tested.
 - **A crash,** once it's noticed, is entered in the report under the bridge's name. None of that
   bridge's endpoints counts as seeing its peers after that, and the last line says that the run is
   incomplete. Noticing it, naming it in the last line, and printing the report, is only tested.
 
 Checked as the lab runs: each answer from a bridge has to be in turn, to name only that bridge's
-ports and endpoints, and to ask for a turn in the future. Otherwise the lab takes the word of a
-`--bridge` program, for its notices and for its replies to probes.
+ports and endpoints, to ask for a turn in the future, and not to go on sending frames while no time
+passes. Otherwise the lab takes the word of a `--bridge` program, for its notices and for the
+replies to its own probes.
 
 The rest is tested: the file format, loopbacks and traces from end to end, logging, and that a file
 always gives the same report.
 - On generated networks with branches, rings and cuts, the report has to agree at every instant with
-  a slow model, on convergence and on all faults but remote defects. The model's links lose all of
-  their frames or none.
+  a slow model, on convergence and on faults. The model's links lose all of their frames or none,
+  and it leaves out a remote defect that turns on the order of events at one instant.
+- On the same networks, with no cuts or loss, every endpoint probes every port, and the results and
+  hops have to agree with a walk through the network.
 - Simulations reorder and kill the processes of a line, a mesh and generated networks, the last two
   with lossy links. At each step they check that no frame has crossed a cut link, come to the wrong
-  port or come twice.
+  port or come twice. Other runs have a bridge quit after any turn, die at any moment of a real-time
+  run, or send its frames anywhere.

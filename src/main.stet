@@ -61,7 +61,7 @@ fn run(topology: Topology, program: Str, options: Options) -> Bool {
     record(edit lab, bridges.exchange(turns))
   }
 
-  // There's only time left if no bridge is.
+  // The rounds stop short of the end if no bridge is left.
   if options.real_time { bridges.watch_until(started + topology.end) }
   lab.end_run()
   record(edit lab, bridges.close())
